@@ -1,0 +1,53 @@
+// The heat that's stored in each tile of the oven's floor.
+import ./floor { Point }
+
+// In hundredths of a degree Celsius.
+pub type Heat = Int where 0 <= it <= 500_00
+
+// Dough draws the stone beneath it toward this heat.
+pub const coldest = 200_00
+
+// In each tick, a tile closes one part in this many of the gap to the heat that it's drawn toward.
+const cooling_ticks = 500
+const warming_ticks = 300
+
+pub type Stone { heat: [Heat; floor.columns * floor.rows] }
+
+// The heat of a tile that no pizza has been on for a long while.
+pub fn full_heat(point: Point) -> Heat {
+  350_00 + 100_00 * 100 / (100 + floor.squared_distance_to_fire(point))
+}
+
+fn point_of(index: Int) -> Point { Point(index % floor.columns, index / floor.columns) }
+
+pub fn Stone.new() -> Stone {
+  var stone = Stone { heat: [0; floor.columns * floor.rows] }
+  for index in 0..stone.heat.size { stone.heat[index] = full_heat(point_of(index)) }
+  stone
+}
+
+// Returns none where the floor isn't stone.
+pub fn Stone.heat_at(self, point: Point) -> Heat? {
+  if floor.tile_at(point) is :stone { @heat[point.y * floor.columns + point.x] } else { none }
+}
+
+fn next_heat(heat: Heat, full: Heat, is_covered: Bool) -> Heat {
+  // A covered tile always loses heat, until it has none left to give.
+  claim if is_covered and heat > coldest { coldest <= result < heat }
+
+  // A bare tile never loses any, and recovers all the way.
+  claim if not is_covered { result >= heat }
+  claim if not is_covered and heat < full { heat < result <= full }
+
+  if is_covered and heat > coldest { return heat - (heat - coldest).ceil_div(cooling_ticks) }
+  if not is_covered and heat < full { return heat + (full - heat).ceil_div(warming_ticks) }
+  heat
+}
+
+// The covered tiles give up heat, and the fire warms the others.
+pub fn Stone.tick(edit self, is_covered: fn(Point) -> Bool) {
+  for index in 0..@heat.size {
+    point = point_of(index)
+    @heat[index] = next_heat(@heat[index], full_heat(point), is_covered(point))
+  }
+}
