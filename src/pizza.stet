@@ -1,0 +1,135 @@
+// A pizza: its eight slices, where each of them lies, and how each one browns.
+import ./floor { Point }
+import ./stone { Heat, Stone }
+
+pub const slice_count = 8
+
+// From raw dough to charcoal, which can't get any darker.
+pub const charcoal = 99_000
+pub type Browning = Int where 0 <= it <= charcoal
+
+pub data Slice { top: Browning = 0, bottom: Browning = 0 }
+
+// A wet topping holds the top back. `top_speed` is a percentage of a margherita's.
+pub table Recipe | title: Str   | top_speed: Int {
+  margherita     | "Margherita" | 100
+  pepperoni      | "Pepperoni"  | 115
+  funghi         | "Funghi"     | 80
+}
+
+// A direction from a pizza's center, in eighths of a turn, clockwise from the back of the oven.
+pub type Bearing = Int where 0 <= it < slice_count
+
+pub type Spin = clockwise | counterclockwise
+
+// From a pizza's center to the middle of the slice at each bearing.
+pub const slice_offsets = [
+  Point(1, -2),
+  Point(2, -1),
+  Point(2, 1),
+  Point(1, 2),
+  Point(-1, 2),
+  Point(-2, 1),
+  Point(-2, -1),
+  Point(-1, -2),
+]
+
+pub type Height = on_stone | on_paddle | in_dome
+
+pub data Pizza {
+  id: Size,
+  recipe: Recipe,
+  center: Point,
+  facing: Bearing = 0,  // the bearing of the first slice
+  slices: [Slice; slice_count] = [Slice {}; slice_count],
+}
+
+pub fn Pizza.bearing_of(self, slice: Size) -> Bearing { (slice + @facing) % slice_count }
+
+pub fn Pizza.slice_at(self, bearing: Bearing) -> Size { (bearing - @facing).floor_mod(slice_count) }
+
+// The tile beneath the middle of a slice.
+pub fn Pizza.position_of(self, slice: Size) -> Point {
+  @center.plus(slice_offsets[@bearing_of(slice)])
+}
+
+// A pizza's radius is two and three quarter tiles.
+pub fn Pizza.covers(self, point: Point) -> Bool { @center.squared_distance(point) <= 7 }
+
+pub fn Pizza.turn(edit self, spin: Spin) {
+  @facing = (@facing + if spin is :clockwise { 1 } else { -1 }).floor_mod(slice_count)
+}
+
+// The browning that one tick adds.
+type Gain = Int where 0 <= it <= 1000
+
+// What the heat under the dome adds to that of the flames.
+const dome_gain = 220
+
+fn flame_gain(squared_distance: Size) -> Gain { 24_000 / (squared_distance + 40) }
+
+fn top_gain(recipe: Recipe, position: Point, height: Height) -> Gain {
+  if floor.tile_at(position) is not :stone { return 0 }
+  from_flames = flame_gain(floor.squared_distance_to_fire(position))
+  from_dome = if height is :in_dome { dome_gain } else { 0 }
+  (from_flames + from_dome) * recipe.top_speed / 100
+}
+
+// Stone that's no hotter than this browns nothing.
+const browning_heat = 150_00
+
+fn bottom_gain(heat: Heat?, height: Height) -> Gain {
+  claim if height is not :on_stone { result == 0 }
+
+  if height is :on_stone and heat is some(beneath) and beneath > browning_heat {
+    return (beneath - browning_heat) / 150
+  }
+
+  0
+}
+
+pub proof fn nearer_tops_brown_no_slower(recipe: Recipe, near: Point, far: Point, height: Height) {
+  require floor.tile_at(near) is :stone and floor.tile_at(far) is :stone
+  require floor.squared_distance_to_fire(near) <= floor.squared_distance_to_fire(far)
+  claim top_gain(recipe, near, height) >= top_gain(recipe, far, height)
+
+  prove flame_gain(floor.squared_distance_to_fire(near))
+    >= flame_gain(floor.squared_distance_to_fire(far))
+}
+
+pub proof fn hotter_stone_browns_no_slower(hot: Heat, cold: Heat) {
+  require hot >= cold
+  claim bottom_gain(hot, :on_stone) >= bottom_gain(cold, :on_stone)
+}
+
+// A slice after one tick. It's given only its own position and the heat there, so that nothing else
+// in the oven can affect it.
+pub fn Slice.baked(self, recipe: Recipe, position: Point, heat: Heat?, height: Height) -> Slice {
+  claim result.top >= @top and result.bottom >= @bottom
+
+  Slice {
+    top: min(@top + top_gain(recipe, position, height), charcoal),
+    bottom: min(@bottom + bottom_gain(heat, height), charcoal),
+  }
+}
+
+pub spec fn is_no_paler(later: Pizza, earlier: Pizza) -> Bool {
+  every i in 0..slice_count {
+    later.slices[i].top >= earlier.slices[i].top
+      and later.slices[i].bottom >= earlier.slices[i].bottom
+  }
+}
+
+pub fn Pizza.bake(edit self, stone: Stone, height: Height) {
+  claim is_no_paler(self, old self)
+  claim self == Pizza { ..old self, slices: @slices }
+  claim every i in 0..slice_count {
+    @slices[i]
+      == (old @slices)[i].baked(@recipe, @position_of(i), stone.heat_at(@position_of(i)), height)
+  }
+
+  for slice in 0..slice_count {
+    position = @position_of(slice)
+    @slices[slice] = @slices[slice].baked(@recipe, position, stone.heat_at(position), height)
+  }
+}
