@@ -1,0 +1,112 @@
+// The paddle's shape: a straight handle that runs from the cook's grip, through the mouth, to the
+// blade.
+import ./floor { Point }
+
+// The cook's hand moves along this row, which is below the picture.
+pub const grip_row = 24
+
+// The blade comes back no further than this row, where a pizza is wholly out of the oven.
+pub const counter_row = 18
+
+// The handle keeps three tiles from a pizza's center: the pizza's radius, and half its own width.
+const squared_clearance = 9
+
+pub data Paddle { blade: Point, grip: Int }
+
+pub fn Paddle.hand(self) -> Point { Point(@grip, grip_row) }
+
+pub fn Paddle.is_under(self, center: Point) -> Bool {
+  claim result == is_within(@blade, center, 3)
+
+  @blade.squared_distance(center) < squared_clearance
+}
+
+// Returns whether the whole handle, up to the blade, passes clear of a pizza with this center.
+pub fn Paddle.clears(self, center: Point) -> Bool {
+  claim result == passes_clear(self, center)
+
+  handle = @blade.minus(@hand())
+  to_center = center.minus(@hand())
+  along = handle.x * to_center.x + handle.y * to_center.y
+  if along <= 0 { return to_center.squared_length() >= squared_clearance }
+  if along >= handle.squared_length() { return not @is_under(center) }
+
+  across = handle.x * to_center.y - handle.y * to_center.x
+  across * across >= squared_clearance * handle.squared_length()
+}
+
+// Returns whether the blade is off the walls and the fire, with the handle coming through the
+// mouth.
+pub fn Paddle.fits_oven(self) -> Bool {
+  if not floor.is_open(@blade) or @blade.y > counter_row { return false }
+  if not (0 <= @grip < floor.columns) { return false }
+  if @blade.y >= floor.mouth_row { return true }
+
+  // This is the column where the handle crosses the front wall, times `depth`.
+  depth = grip_row - @blade.y
+  crossing = @grip * depth + (@blade.x - @grip) * (grip_row - floor.mouth_row)
+  floor.mouth_left * depth <= crossing <= floor.mouth_right * depth
+}
+
+// Neither end moves more than one tile in a step, so no part of the paddle can jump a pizza.
+pub fn Paddle.is_one_step_from(self, other: Paddle) -> Bool {
+  -1 <= @blade.x - other.blade.x <= 1
+    and -1 <= @blade.y - other.blade.y <= 1
+    and -1 <= @grip - other.grip <= 1
+}
+
+pub spec fn is_within(a: Point, b: Point, tiles: Int) -> Bool {
+  (a.x - b.x) * (a.x - b.x) + (a.y - b.y) * (a.y - b.y) < tiles * tiles
+}
+
+// The nearest point of the handle is the hand, the blade, or the foot of a perpendicular.
+pub spec fn passes_clear(paddle: Paddle, center: Point) -> Bool {
+  (hx, hy) = (paddle.blade.x - paddle.grip, paddle.blade.y - grip_row)
+  (cx, cy) = (center.x - paddle.grip, center.y - grip_row)
+  if hx * cx + hy * cy <= 0 { return cx * cx + cy * cy >= 9 }
+  if hx * cx + hy * cy >= hx * hx + hy * hy { return not is_within(paddle.blade, center, 3) }
+  (hx * cy - hy * cx) * (hx * cy - hy * cx) >= 9 * (hx * hx + hy * hy)
+}
+
+// That formula means what it should: the point that's any fraction `part / whole` of the way along
+// a clear handle is at least three tiles from the center.
+pub proof fn no_point_of_a_clear_handle_touches(
+  paddle: Paddle,
+  center: Point,
+  part: Int,
+  whole: Int,
+) {
+  require passes_clear(paddle, center), 0 <= part <= whole, whole > 0
+
+  spec x = (paddle.blade.x - paddle.grip) * part - (center.x - paddle.grip) * whole
+  spec y = (paddle.blade.y - grip_row) * part - (center.y - grip_row) * whole
+  claim x * x + y * y >= 9 * whole * whole
+
+  (hx, hy) = (paddle.blade.x - paddle.grip, paddle.blade.y - grip_row)
+  (cx, cy) = (center.x - paddle.grip, center.y - grip_row)
+  (hh, hc, cc) = (hx * hx + hy * hy, hx * cx + hy * cy, cx * cx + cy * cy)
+  prove x * x + y * y == hh * part * part - 2 * hc * part * whole + cc * whole * whole
+  prove (hx * cy - hy * cx) * (hx * cy - hy * cx) == hh * cc - hc * hc
+  prove is_within(paddle.blade, center, 3) == (hh - 2 * hc + cc < 9)
+  parabola_stays_above_nine(hh, hc, cc, part, whole)
+}
+
+// Between 0 and 1, a t² - 2 b t + c is least at one of the ends, or at its vertex.
+proof fn parabola_stays_above_nine(a: Int, b: Int, c: Int, part: Int, whole: Int) {
+  require a >= 0, 0 <= part <= whole
+  require if b <= 0 { c >= 9 } else if b >= a { a - 2 * b + c >= 9 } else { a * c - b * b >= 9 * a }
+  claim a * part * part - 2 * b * part * whole + c * whole * whole >= 9 * whole * whole
+
+  excess = a * part * part - 2 * b * part * whole + (c - 9) * whole * whole
+  if b <= 0 {
+    prove a * part * part >= 0 and b * part * whole <= 0 and (c - 9) * whole * whole >= 0
+  } else if b >= a {
+    prove a * (whole - part) * (whole - part) >= 0
+    prove (b - a) * whole * (whole - part) >= 0
+    prove (a - 2 * b + c - 9) * whole * whole >= 0
+  } else {
+    prove (a * part - b * whole) * (a * part - b * whole) >= 0
+    prove (a * c - b * b - 9 * a) * whole * whole >= 0
+    prove a * excess >= 0
+  }
+}
