@@ -120,13 +120,18 @@ pub spec fn is_no_paler(later: Pizza, earlier: Pizza) -> Bool {
   }
 }
 
-pub fn Pizza.bake(edit self, stone: Stone, height: Height) {
-  claim is_no_paler(self, old self)
-  claim self == Pizza { ..old self, slices: @slices }
-  claim every i in 0..slice_count {
-    @slices[i]
-      == (old @slices)[i].baked(@recipe, @position_of(i), stone.heat_at(@position_of(i)), height)
+// Each slice has baked by its own position and the heat there, and nothing else has changed.
+pub spec fn is_baked_once(later: Pizza, earlier: Pizza, stone: Stone, height: Height) -> Bool {
+  later == Pizza { ..earlier, slices: later.slices } and every i in 0..slice_count {
+    position = earlier.position_of(i)
+    later.slices[i]
+      == earlier.slices[i].baked(earlier.recipe, position, stone.heat_at(position), height)
   }
+}
+
+pub fn Pizza.bake(edit self, stone: Stone, height: Height) {
+  claim is_baked_once(self, old self, stone, height)
+  claim is_no_paler(self, old self)
 
   for slice in 0..slice_count {
     position = @position_of(slice)

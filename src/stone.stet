@@ -46,6 +46,12 @@ fn next_heat(heat: Heat, full: Heat, is_covered: Bool) -> Heat {
 
 // The covered tiles give up heat, and the fire warms the others.
 pub fn Stone.tick(edit self, is_covered: fn(Point) -> Bool) {
+  claim every point: Point {
+    if (old self).heat_at(point) is some(before) and @heat_at(point) is some(after) {
+      (after < before) == (is_covered(point) and before > coldest)
+    }
+  }
+
   for index in 0..@heat.size {
     point = point_of(index)
     @heat[index] = next_heat(@heat[index], full_heat(point), is_covered(point))

@@ -1,0 +1,222 @@
+// The pizzas in the oven, the stone under them and the paddle among them. Only this module can move
+// or cook a pizza that's in play.
+import ./floor { Point }
+import ./paddle { Paddle, counter_row, is_within, passes_clear }
+import ./pizza { Height, Pizza, Recipe, Spin, is_baked_once, is_no_paler }
+import ./stone { Stone }
+
+pub const capacity = 6
+
+// Pizzas keep six tiles between their centers, which leaves just room for the handle.
+const squared_spacing = 36
+
+// A pizza covers this many tiles on each side of its center.
+const reach = 2
+
+// A pizza whose center is past this row hangs over the edge of the stone.
+const last_baking_row = floor.mouth_row - 1 - reach
+
+// Which of the oven's pizzas is on the paddle.
+pub data Hold { index: Size, is_lifted: Bool = false }
+
+pub table Refusal | message: Str {
+  nothing_under   | "Slide the blade under a pizza first."
+  nothing_held    | "There's no pizza on the paddle."
+  already_holding | "There's a pizza on the paddle already."
+  off_the_stone   | "Push it all the way onto the stone first."
+  still_inside    | "Bring it out through the mouth first."
+  oven_full       | "The oven holds six pizzas. Serve or bin one first."
+}
+
+pub type Oven {
+  pub readonly pizzas: List<Pizza> = [],
+  pub readonly paddle: Paddle,
+  pub readonly hold: Hold? = none,
+  pub readonly stone: Stone,
+  pub readonly next_id: Size = 0,
+}
+  // No two pizzas overlap, and the paddle is clear of every pizza that its blade isn't under.
+  claim nothing_collides(@paddle, @pizzas)
+  claim if @hold is some(hold) { hold.index < @pizzas.size }
+  claim every i, pizza in @pizzas { @hold?.index == some(i) or pizza.center.y <= last_baking_row }
+  claim every j, pizza in @pizzas {
+    pizza.id < @next_id and every i in 0..j { @pizzas[i].id < pizza.id }
+  }
+
+  // Browning never reverses.
+  claim every method {
+    every later in @pizzas {
+      every earlier in old @pizzas {
+        if later.id == earlier.id { is_no_paler(later, earlier) }
+      }
+    }
+  }
+
+  // A pizza that has left never comes back.
+  claim every method {
+    @next_id >= old @next_id and every pizza in @pizzas {
+      pizza.id >= old @next_id or any earlier in old @pizzas { earlier.id == pizza.id }
+    }
+  }
+
+spec fn nothing_collides(paddle: Paddle, pizzas: [Pizza]) -> Bool {
+  every j in 0..pizzas.size {
+    (is_within(paddle.blade, pizzas[j].center, 3) or passes_clear(paddle, pizzas[j].center))
+      and every i in 0..j { not is_within(pizzas[i].center, pizzas[j].center, 6) }
+  }
+}
+
+pub proof fn the_blade_is_under_one_pizza_at_most(blade: Point, a: Point, b: Point) {
+  require not is_within(a, b, 6)
+  claim not (is_within(blade, a, 3) and is_within(blade, b, 3))
+
+  // The parallelogram law, on the two lines from the blade to the centers.
+  (ax, ay, bx, by) = (blade.x - a.x, blade.y - a.y, blade.x - b.x, blade.y - b.y)
+  prove (a.x - b.x) * (a.x - b.x) <= 2 * ax * ax + 2 * bx * bx
+  prove (a.y - b.y) * (a.y - b.y) <= 2 * ay * ay + 2 * by * by
+}
+
+fn is_collision_free(paddle: Paddle, pizzas: [Pizza]) -> Bool {
+  claim result == nothing_collides(paddle, pizzas)
+
+  for index, pizza in pizzas {
+    if not (paddle.is_under(pizza.center) or paddle.clears(pizza.center)) { return false }
+    if pizzas[..index].any(other => other.center.squared_distance(pizza.center) < squared_spacing) {
+      return false
+    }
+  }
+
+  true
+}
+
+fn is_clear_of_walls(pizza: Pizza) -> Bool {
+  every y in -reach..=reach {
+    every x in -reach..=reach {
+      point = pizza.center.plus(Point(x, y))
+      floor.is_open(point) or not pizza.covers(point)
+    }
+  }
+}
+
+fn paddle_at_counter(column: Int) -> Paddle {
+  Paddle { blade: Point(column, counter_row), grip: column }
+}
+
+pub fn Oven.new() -> Oven {
+  Oven { paddle: paddle_at_counter((floor.mouth_left + floor.mouth_right) / 2), stone: Stone.new() }
+}
+
+// The index of the pizza that the blade is under, whether or not it's been picked up.
+pub fn Oven.touched(self) -> Size? { @pizzas.find_where(pizza => @paddle.is_under(pizza.center)) }
+
+pub fn Oven.held(self) -> Pizza? { @pizzas[(try @hold).index] }
+
+pub fn height_of(index: Size, hold: Hold?) -> Height {
+  if hold is some(held) and held.index == index {
+    return if held.is_lifted { :in_dome } else { :on_paddle }
+  }
+
+  :on_stone
+}
+
+// Where the pizzas would be if the paddle, and any pizza on it, moved.
+fn Oven.pizzas_after(self, to: Paddle) -> List<Pizza> {
+  var moved = @pizzas
+  if @hold is some(hold) {
+    moved[hold.index].center = moved[hold.index].center.plus(to.blade.minus(@paddle.blade))
+  }
+
+  moved
+}
+
+// Returns whether there's room for the paddle and its load there, however it would get there.
+pub fn Oven.has_room_for(self, to: Paddle) -> Bool {
+  moved = @pizzas_after(to)
+  to.fits_oven() and moved.all(pizza => is_clear_of_walls(pizza)) and is_collision_free(to, moved)
+}
+
+// Moves the paddle by one step. Returns false, and moves nothing, if that isn't possible.
+pub fn Oven.step_to(edit self, to: Paddle) -> Bool {
+  claim @paddle.is_one_step_from(old @paddle)
+
+  if not (to.is_one_step_from(@paddle) and @has_room_for(to)) { return false }
+  @pizzas = @pizzas_after(to)
+  @paddle = to
+  true
+}
+
+pub fn Oven.pick_up_or_set_down(edit self) {
+  if @held() is some(pizza) {
+    if pizza.center.y > last_baking_row { fail Refusal.off_the_stone }
+    @hold = none
+  } else {
+    @hold = Hold { index: @touched() else fail Refusal.nothing_under }
+  }
+}
+
+// Lifting picks the pizza up if need be, and lowering leaves it on the paddle.
+pub fn Oven.lift_or_lower(edit self) {
+  hold = @hold else Hold { index: @touched() else fail Refusal.nothing_under }
+  @hold = Hold { ..hold, is_lifted: not hold.is_lifted }
+}
+
+pub fn Oven.turn(edit self, spin: Spin) {
+  index = @touched() else fail Refusal.nothing_under
+  @pizzas[index].turn(spin)
+}
+
+// Draws the empty paddle out along its handle, and puts a raw pizza on it. Returns the pizza's id.
+pub fn Oven.load(edit self, recipe: Recipe) -> Size {
+  if @hold is not none { fail Refusal.already_holding }
+  if @pizzas.size >= capacity { fail Refusal.oven_full }
+
+  // The pizza is lined up with the nearest part of the mouth that it fits through.
+  column = @paddle.blade.x.clamp(floor.mouth_left + reach, floor.mouth_right - reach)
+  id = @next_id
+  @next_id += 1
+  @paddle = paddle_at_counter(column)
+  @hold = Hold { index: @pizzas.size }
+  @pizzas.push(Pizza { id, recipe, center: @paddle.blade })
+  id
+}
+
+// Returns whether a pizza is far enough out for the cook to take it off the paddle.
+pub fn is_out(pizza: Pizza) -> Bool { pizza.center.y >= floor.mouth_row }
+
+// Takes the pizza off the paddle for good.
+pub fn Oven.unload(edit self) -> Pizza {
+  claim if succeeds {
+    (old self).held() == some(result) and every pizza in @pizzas { pizza.id != result.id }
+  }
+
+  claim if fails { self == old self }
+
+  hold = @hold else fail Refusal.nothing_held
+  pizza = @pizzas[hold.index]
+  if not is_out(pizza) { fail Refusal.still_inside }
+  @hold = none
+  @pizzas.remove(hold.index)
+  pizza
+}
+
+fn is_rested_on(point: Point, pizzas: [Pizza], hold: Hold?) -> Bool {
+  any i in 0..pizzas.size { height_of(i, hold) is :on_stone and pizzas[i].covers(point) }
+}
+
+// Cooks for one tick.
+pub fn Oven.tick(edit self) {
+  claim @pizzas.size == old @pizzas.size
+  claim every i, pizza in old @pizzas {
+    is_baked_once(@pizzas[i], pizza, old @stone, height_of(i, @hold))
+  }
+
+  // The stone under a resting pizza loses heat, and no other stone does.
+  claim every point: Point {
+    if (old @stone).heat_at(point) is some(before) and @stone.heat_at(point) is some(after) {
+      (after < before) == (is_rested_on(point, @pizzas, @hold) and before > stone.coldest)
+    }
+  }
+
+  for index in 0..@pizzas.size { @pizzas[index].bake(@stone, height_of(index, @hold)) }
+  @stone.tick(point => is_rested_on(point, @pizzas, @hold))
+}

@@ -1,0 +1,94 @@
+// Moves the whole paddle in (negative) or out, and returns how many tiles it got.
+fn Oven.push(edit self, tiles: Int) -> Int {
+  for done in 0..tiles.abs() {
+    if not @step_to(Paddle { ..@paddle, blade: @paddle.blade.plus(Point(0, tiles.sign())) }) {
+      return done
+    }
+  }
+
+  tiles.abs()
+}
+
+// The blade is left under the pizza.
+fn oven_with_pizza(row: Int) -> Oven {
+  var oven = Oven.new()
+  _ = oven.load(:margherita)
+  _ = oven.push(row - counter_row)
+  oven.pick_up_or_set_down()
+  oven
+}
+
+test "a pizza rides in on the paddle until it meets the back wall" {
+  expect oven_with_pizza(0).pizzas[0].center == Point(14, 3)
+}
+
+test "a pizza on the paddle stops at another" {
+  var oven = oven_with_pizza(5)
+  _ = oven.load(:funghi)
+  expect oven.push(-15) == 7
+  expect oven.pizzas.map(pizza => pizza.center) == [Point(14, 5), Point(14, 11)]
+}
+
+test "the empty blade goes under a pizza, but not out of its far side" {
+  var oven = oven_with_pizza(10)
+  expect oven.push(8) == 8 and oven.touched() is none
+  expect oven.push(-15) == 10 and oven.touched() == 0
+  expect oven.pizzas[0].center == Point(14, 10)
+}
+
+test "the paddle can't jump, even to where there's room" {
+  var oven = Oven.new()
+  far = Paddle { blade: Point(14, 16), grip: 14 }
+  expect oven.has_room_for(far)
+  expect not oven.step_to(far)
+}
+
+test "a pizza chills just the tiles beneath it" {
+  var oven = oven_with_pizza(8)
+  oven.tick()
+  chilled = List.filled_by(
+    7,
+    y => List
+      .filled_by(7, x => {
+        point = Point(11 + x, 5 + y)
+        if oven.stone.heat_at(point) == Stone.new().heat_at(point) { "." } else { "o" }
+      })
+      .join(""),
+  )
+
+  expect chilled == [".......", "..ooo..", ".ooooo.", ".ooooo.", ".ooooo.", "..ooo..", "......."]
+}
+
+test "a lifted pizza browns on top, and leaves the stone alone" {
+  var oven = oven_with_pizza(8)
+  oven.lift_or_lower()
+  oven.tick()
+  expect oven.stone == Stone.new()
+  expect oven.pizzas[0].slices.all(slice => slice.top > 300 and slice.bottom == 0)
+
+  oven.lift_or_lower()
+  expect height_of(0, oven.hold) is :on_paddle
+}
+
+test "there's nothing to turn, lift or pick up unless the blade is under it" {
+  var oven = oven_with_pizza(8)
+  _ = oven.push(3)
+  expect oven.turn(:clockwise) fails :nothing_under
+  expect oven.lift_or_lower() fails :nothing_under
+  expect oven.pick_up_or_set_down() fails :nothing_under
+  expect oven.unload() fails :nothing_held
+}
+
+test "a pizza is set down only on stone, and taken off only at the mouth" {
+  var oven = Oven.new()
+  id = oven.load(:pepperoni)
+  expect oven.load(:funghi) fails :already_holding
+
+  _ = oven.push(-5)
+  expect oven.pick_up_or_set_down() fails :off_the_stone
+  _ = oven.push(1)
+  expect oven.unload() fails :still_inside
+  _ = oven.push(1)
+  expect oven.unload().id == id
+  expect oven.pizzas.is_empty()
+}
