@@ -98,13 +98,10 @@ fn is_clear_of_walls(pizza: Pizza) -> Bool {
   }
 }
 
-fn paddle_at_counter(column: Int) -> Paddle {
-  Paddle { blade: Point(column, counter_row), grip: column }
-}
+const middle = (floor.mouth_left + floor.mouth_right) / 2
+const paddle_at_counter = Paddle { blade: Point(middle, counter_row), grip: middle }
 
-pub fn Oven.new() -> Oven {
-  Oven { paddle: paddle_at_counter((floor.mouth_left + floor.mouth_right) / 2), stone: Stone.new() }
-}
+pub fn Oven.new() -> Oven { Oven { paddle: paddle_at_counter, stone: Stone.new() } }
 
 // The index of the pizza that the blade is under, whether or not it's been picked up.
 pub fn Oven.touched(self) -> Size? { @pizzas.find_where(pizza => @paddle.is_under(pizza.center)) }
@@ -170,11 +167,9 @@ pub fn Oven.load(edit self, recipe: Recipe) -> Size {
   if @hold is not none { fail Refusal.already_holding }
   if @pizzas.size >= capacity { fail Refusal.oven_full }
 
-  // The pizza is lined up with the nearest part of the mouth that it fits through.
-  column = @paddle.blade.x.clamp(floor.mouth_left + reach, floor.mouth_right - reach)
   id = @next_id
   @next_id += 1
-  @paddle = paddle_at_counter(column)
+  @paddle = paddle_at_counter
   @hold = Hold { index: @pizzas.size }
   @pizzas.push(Pizza { id, recipe, center: @paddle.blade })
   id

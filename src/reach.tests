@@ -1,0 +1,135 @@
+import ./oven { capacity }
+import ./pizza { Pizza, Recipe, Spin }
+
+fn slide_by(edit oven: Oven, direction: Direction, tiles: Int) {
+  for _ in 0..tiles { _ = slide(edit oven, direction) }
+}
+
+// Sets a pizza at each spot, and brings the paddle back to the counter.
+fn oven_with(spots: [Point]) -> Oven {
+  var oven = Oven.new()
+  for spot in spots {
+    _ = oven.load(:margherita)
+    slide_by(edit oven, :inward, 6)
+    across = spot.x - oven.paddle.blade.x
+    slide_by(edit oven, if across < 0 { :left } else { :right }, across.abs())
+    slide_by(edit oven, :inward, oven.paddle.blade.y - spot.y)
+    oven.pick_up_or_set_down()
+  }
+
+  if spots.size < capacity {
+    _ = oven.load(:margherita)
+    _ = oven.unload()
+  }
+
+  if oven.pizzas.map(pizza => pizza.center) != spots { panic("a spot couldn't be reached") }
+  oven
+}
+
+const two_rows = [
+  Point(8, 4),
+  Point(14, 4),
+  Point(20, 4),
+  Point(8, 11),
+  Point(20, 11),
+  Point(14, 12),
+]
+
+test "six pizzas fit, and a seventh is refused" {
+  var oven = oven_with(two_rows)
+  expect oven.load(:funghi) fails :oven_full
+}
+
+test "the paddle reaches around a pizza to turn the one behind it" {
+  var oven = oven_with([Point(14, 4), Point(14, 11)])
+  slide_by(edit oven, :right, 3)
+  slide_by(edit oven, :inward, 14)
+  slide_by(edit oven, :left, 3)
+  expect oven.paddle.blade == Point(14, 4) and oven.paddle.grip > 20
+
+  oven.turn(:clockwise)
+  expect oven.pizzas.map(pizza => pizza.facing) == [1, 0]
+}
+
+test "it can't go straight through to that one" {
+  var oven = oven_with([Point(14, 4), Point(14, 11)])
+  slide_by(edit oven, :inward, 14)
+  expect oven.paddle.blade == Point(14, 9) and oven.touched() == 1
+}
+
+test "the handle can't swing through a pizza to its other side" {
+  var oven = oven_with([Point(14, 11)])
+  slide_by(edit oven, :right, 3)
+  slide_by(edit oven, :inward, 14)
+  slide_by(edit oven, :left, 12)
+  expect oven.paddle.blade == Point(14, 4) and oven.paddle.grip > 20
+}
+
+test "the handle threads between two pizzas that sit side by side" {
+  var oven = oven_with([Point(11, 11), Point(17, 11)])
+  slide_by(edit oven, :inward, 15)
+  expect oven.paddle == Paddle { blade: Point(14, 3), grip: 14 }
+}
+
+test "a pizza glances off the side of another" {
+  var oven = oven_with([Point(12, 9)])
+  _ = oven.load(:funghi)
+  slide_by(edit oven, :right, 3)
+  slide_by(edit oven, :inward, 14)
+  expect oven.pizzas[1].center == Point(18, 4)
+}
+
+type Tiles = Int where 1 <= it <= 9
+type Crowding = Int where 0 <= it <= 6
+type Step = slide(Direction, Tiles) | grab | lift | turn(Spin) | load(Recipe) | unload
+
+// Looks along the handle in real numbers, part way through a move as well as at its end.
+fn sweeps_over(from: Paddle, to: Paddle, center: Point) -> Bool {
+  for moment in 0..=4 {
+    time = F64(moment) / 4.0
+    grip = F64(from.grip) + F64(to.grip - from.grip) * time
+    blade_x = F64(from.blade.x) + F64(to.blade.x - from.blade.x) * time
+    blade_y = F64(from.blade.y) + F64(to.blade.y - from.blade.y) * time
+    for part in 0..=40 {
+      x = grip + (blade_x - grip) * F64(part) / 40.0 - F64(center.x)
+      y = 24.0 + (blade_y - 24.0) * F64(part) / 40.0 - F64(center.y)
+      if x * x + y * y < 2.75 * 2.75 { return true }
+    }
+  }
+
+  false
+}
+
+// A move is a swing of the handle with the blade still, and then one step of both.
+fn passed_through(from: Paddle, to: Paddle, pizza: Pizza) -> Bool {
+  if from.is_under(pizza.center) or to.is_under(pizza.center) { return false }
+  swung = Paddle { ..from, grip: to.grip - (to.grip - from.grip).sign() }
+  sweeps_over(from, swung, pizza.center) or sweeps_over(swung, to, pizza.center)
+}
+
+test "no move sweeps the paddle over another pizza, or disturbs one" (
+  crowding: Crowding,
+  steps: List<Step>,
+) {
+  var oven = oven_with(two_rows[..crowding])
+  for step in steps.first_items(30) {
+    match step {
+      :slide(direction, tiles) => for _ in 0..tiles {
+        before = oven
+        expect slide(edit oven, direction) == (oven.paddle != before.paddle)
+        for index, pizza in before.pizzas {
+          expect not passed_through(before.paddle, oven.paddle, pizza)
+          expect oven.hold?.index == some(index) or oven.pizzas[index] == pizza
+        }
+      }
+      // A refusal is as good a step as any.
+      :grab => oven.pick_up_or_set_down() catch _ {}
+      :lift => oven.lift_or_lower() catch _ {}
+      :turn(spin) => oven.turn(spin) catch _ {}
+      :load(recipe) => _ = oven.load(recipe) catch _ {}
+      :unload => _ = oven.unload() catch _ {}
+    }
+
+    expect oven.has_room_for(oven.paddle)
+  }
+}
