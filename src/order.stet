@@ -1,0 +1,83 @@
+// What a customer asks for, and how they judge what they get.
+import ./pizza { Browning, Pizza, Recipe, Slice, slice_count }
+
+// Browning as the player reads it, in tenths from 0.0 to 9.9. Pizzas are graded on these same
+// numbers, so a grade never hangs on a digit that isn't shown.
+pub type Shade = Int where 0 <= it <= 99
+
+pub fn shade_of(browning: Browning) -> Shade { browning / 1000 }
+
+pub table Doneness | shade: Shade {
+  light            | 40
+  golden           | 55
+  charred          | 70
+}
+
+pub data Order { customer: Text, recipe: Recipe, top: Doneness, bottom: Doneness }
+
+pub type Side = top | bottom
+
+pub fn Side.shade(self, slice: Slice) -> Shade {
+  shade_of(if self is :top { slice.top } else { slice.bottom })
+}
+
+pub fn Order.wants(self, side: Side) -> Doneness {
+  if side is :top { @top } else { @bottom }
+}
+
+// How much darker than ordered this side of a slice is. It's negative if the side is too pale.
+pub fn Order.excess(self, slice: Slice, side: Side) -> Int {
+  side.shade(slice) - @wants(side).shade
+}
+
+pub fn Order.worse_side(self, slice: Slice) -> Side {
+  if @excess(slice, :top).abs() >= @excess(slice, :bottom).abs() { :top } else { :bottom }
+}
+
+pub fn Order.miss(self, slice: Slice) -> Int { @excess(slice, @worse_side(slice)).abs() }
+
+pub table Grade | stars: Int | dollars: Int | title: Str {
+  perfect       | 3          | 20           | "Perfetto!"
+  good          | 2          | 14           | "Good"
+  passable      | 1          | 8            | "Passable"
+  sent_back     | 0          | 0            | "Sent back"
+}
+
+pub fn grade_of(miss: Int) -> Grade {
+  if miss <= 7 {
+    :perfect
+  } else if miss <= 14 {
+    :good
+  } else if miss <= 24 {
+    :passable
+  } else {
+    :sent_back
+  }
+}
+
+pub data Verdict { grade: Grade, worst_slice: Size }
+
+// The stars that a slice would get if it were the whole pizza.
+spec fn stars_for(order: Order, slice: Slice) -> Int {
+  top = (slice.top / 1000 - order.top.shade).abs()
+  bottom = (slice.bottom / 1000 - order.bottom.shade).abs()
+  if top > 24 or bottom > 24 { return 0 }
+  if top > 14 or bottom > 14 { return 1 }
+  if top > 7 or bottom > 7 { 2 } else { 3 }
+}
+
+pub fn Order.judge(self, pizza: Pizza) -> Verdict {
+  claim result.worst_slice < slice_count
+  claim result.grade.stars == stars_for(self, pizza.slices[result.worst_slice])
+  claim every slice in pizza.slices { result.grade.stars <= stars_for(self, slice) }
+
+  // Nobody pays for a pizza that's raw or charcoal anywhere.
+  claim every slice in pizza.slices {
+    if min(slice.top, slice.bottom) <= 15_000 or max(slice.top, slice.bottom) >= 95_000 {
+      result.grade.dollars == 0
+    }
+  }
+
+  worst_slice = pizza.slices.find_max_by(slice => @miss(slice)) else panic("a pizza has slices")
+  Verdict { grade: grade_of(@miss(pizza.slices[worst_slice])), worst_slice }
+}
