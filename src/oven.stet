@@ -59,6 +59,11 @@ pub type Oven {
     }
   }
 
+// This id was given to a pizza that has since left the oven.
+pub spec fn Oven.is_rid_of(self, id: Int) -> Bool {
+  id < @next_id and every pizza in @pizzas { pizza.id != id }
+}
+
 spec fn nothing_collides(paddle: Paddle, pizzas: [Pizza]) -> Bool {
   every j in 0..pizzas.size {
     (is_within(paddle.blade, pizzas[j].center, 3) or passes_clear(paddle, pizzas[j].center))

@@ -1,0 +1,140 @@
+// One night's service: the guests, their tickets, and the oven that feeds them.
+import ./crowd { Guest }
+import ./order { Grade }
+import ./oven { Oven, Refusal }
+import ./pizza { Pizza, Recipe, Spin }
+import ./reach { Direction }
+
+pub const max_tickets = 6
+pub type TicketNumber = Int where 1 <= it <= max_tickets
+
+// `made` is the id of the last pizza that was made for this ticket.
+pub data Ticket { number: TicketNumber, deadline: Int, made: Size? = none }
+
+pub type Status = expected | waiting(Ticket) | served(Pizza) | walked_out
+
+pub data Visit { guest: Guest, status: Status = :expected }
+
+pub fn Visit.grade(self) -> Grade? {
+  if @status is :served(pizza) { @guest.order.judge(pizza).grade } else { none }
+}
+
+pub type TicketError = no_such_ticket | wrong_recipe(Recipe)
+
+pub type Move = slide(Direction) | pick_up_or_set_down | lift_or_lower | turn(Spin) | bin
+
+pub type Night {
+  pub readonly oven: Oven,
+  pub readonly visits: List<Visit>,
+  pub readonly now: Int = 0,  // in ticks
+  next_arrival: Int = 0,
+}
+  // One pizza fills at most one order: no two guests were served the same one, and a pizza that's
+  // been served isn't there to serve again.
+  claim every j in 0..@visits.size {
+    every i in 0..j {
+      served_id(@visits[i]) is none or served_id(@visits[i]) != served_id(@visits[j])
+    }
+  }
+  claim every visit in @visits {
+    if served_id(visit) is some(id) { @oven.is_rid_of(id) }
+  }
+
+  // An order that's been filled stays filled, by the same pizza.
+  claim every method {
+    @visits.size == old @visits.size and every i, visit in old @visits {
+      if visit.status is :served(_) { @visits[i] == visit }
+    }
+  }
+
+spec fn served_id(visit: Visit) -> Int? {
+  if visit.status is :served(pizza) { some(pizza.id) } else { none }
+}
+
+pub fn Night.new(guests: [Guest]) -> Night {
+  var night = Night { oven: Oven.new(), visits: guests.map(guest => Visit { guest }) }
+  night.take_next_order()
+  night
+}
+
+// The index of the visit that this ticket is for.
+pub fn Night.find_ticket(self, number: TicketNumber) -> Size? {
+  @visits.find_where(visit => visit.status is :waiting(ticket) and ticket.number == number)
+}
+
+fn Night.free_number(self) -> TicketNumber? {
+  for number in 1..=max_tickets {
+    if @find_ticket(number) is none { return number }
+  }
+
+  none
+}
+
+// The next guest comes early if nobody is waiting, and late if every ticket is in use.
+fn Night.take_next_order(edit self) {
+  if @now < @next_arrival and @visits.any(visit => visit.status is :waiting(_)) { return }
+  index = @visits.find_where(visit => visit.status is :expected) else return
+  number = @free_number() else return
+  @visits[index].status =
+    :waiting(Ticket { number, deadline: @now + @visits[index].guest.patience })
+  @next_arrival = @now + @visits[index].guest.gap
+}
+
+pub fn Night.tick(edit self) {
+  @now += 1
+  @oven.tick()
+  for edit visit in @visits {
+    if visit.status is :waiting(ticket) and @now >= ticket.deadline { visit.status = :walked_out }
+  }
+
+  @take_next_order()
+}
+
+// A slide that's blocked isn't a failure. The paddle just stays where it is.
+pub fn Night.work(edit self, move: Move) {
+  match move {
+    :slide(direction) => _ = reach.slide(edit @oven, direction)
+    :pick_up_or_set_down => @oven.pick_up_or_set_down()
+    :lift_or_lower => @oven.lift_or_lower()
+    :turn(spin) => @oven.turn(spin)
+    :bin => _ = @oven.unload()
+  }
+}
+
+// Puts a raw pizza for this ticket on the paddle.
+pub fn Night.make(edit self, number: TicketNumber) {
+  index = @find_ticket(number) else fail TicketError.no_such_ticket
+  id = @oven.load(@visits[index].guest.order.recipe)
+  if edit @visits[index].status is :waiting(ticket) { ticket.made = id }
+}
+
+// Gives the pizza on the paddle to any ticket for its recipe. Returns the index of that visit.
+pub fn Night.serve(edit self, number: TicketNumber) -> Size {
+  claim if fails { self == old self }
+  claim if succeeds {
+    (old @visits)[result].status is :waiting(ticket)
+      and ticket.number == number
+      and @visits[result].status is :served(pizza)
+      and (old @oven).held() == some(pizza)
+      and pizza.recipe == @visits[result].guest.order.recipe
+  }
+
+  index = @find_ticket(number) else fail TicketError.no_such_ticket
+  held = @oven.held() else fail Refusal.nothing_held
+  wanted = @visits[index].guest.order.recipe
+  if held.recipe != wanted { fail TicketError.wrong_recipe(wanted) }
+  @visits[index].status = :served(@oven.unload())
+  index
+}
+
+pub fn Night.is_over(self) -> Bool {
+  @visits.all(visit => visit.status is :served(_) | :walked_out)
+}
+
+pub fn Night.dollars(self) -> Int {
+  @visits.filter_map(visit => visit.grade()).sum(grade => grade.dollars)
+}
+
+pub fn Night.stars(self) -> Int {
+  @visits.filter_map(visit => visit.grade()).sum(grade => grade.stars)
+}

@@ -1,0 +1,71 @@
+import ./helpers { guests_for, night_of }
+
+test "a pizza that's served can't be served again, nor its ticket filled again" {
+  var night = night_of([:funghi, :funghi])
+  night.make(1)
+  expect night.serve(1) == 0
+  expect night.serve(2) fails Refusal.nothing_held
+
+  night.make(2)
+  expect night.serve(1) fails TicketError.no_such_ticket
+}
+
+test "a pizza can go to any ticket for its recipe, and to no other" {
+  var night = night_of([:funghi, :pepperoni, :funghi])
+  night.make(1)
+  expect night.serve(2) fails TicketError.wrong_recipe(:pepperoni)
+  expect night.serve(3) == 2
+  expect night.find_ticket(1) == 0
+}
+
+// Bakes a margherita for 42 seconds, just right of the middle.
+fn takings(turns_at_half_time: Int) -> Int {
+  var night = night_of([:margherita])
+  night.make(1)
+  night.work(:slide(:right))
+  for _ in 0..8 { night.work(:slide(:inward)) }
+  night.work(:pick_up_or_set_down)
+  for _ in 0..210 { night.tick() }
+  for _ in 0..turns_at_half_time { night.work(:turn(:clockwise)) }
+  for _ in 0..210 { night.tick() }
+  night.work(:pick_up_or_set_down)
+  for _ in 0..8 { night.work(:slide(:outward)) }
+  _ = night.serve(1)
+  night.dollars()
+}
+
+test "turning a pizza pays" {
+  expect takings(turns_at_half_time: 4) == 20
+  expect takings(turns_at_half_time: 0) == 8
+}
+
+test "a guest walks out when their patience ends" {
+  var night = night_of([:funghi])
+  for _ in 0..599 { night.tick() }
+  expect not night.is_over()
+
+  night.tick()
+  expect night.visits[0].status is :walked_out and night.is_over() and night.dollars() == 0
+}
+
+test "a seventh guest waits for a free ticket, and loses no patience until then" {
+  var night = night_of([Recipe.funghi; 7])
+  for _ in 0..100 { night.tick() }
+  expect night.visits[6].status is :expected
+
+  night.make(4)
+  _ = night.serve(4)
+  night.tick()
+  expect night.visits[6].status == :waiting(Ticket { number: 4, deadline: night.now + 600 })
+}
+
+test "the next guest comes at once if nobody is waiting" {
+  var night = Night.new(guests_for([:funghi, :funghi]).map(guest => Guest { ..guest, gap: 500 }))
+  night.tick()
+  expect night.visits[1].status is :expected
+
+  night.make(1)
+  _ = night.serve(1)
+  night.tick()
+  expect night.find_ticket(1) == 1
+}
