@@ -1,0 +1,133 @@
+// The picture of the oven. Positions are in tiles, with whole numbers at the tiles' middles.
+import extra/tui { Frame }
+import ./floor { Point }
+import ./oven { Oven, height_of }
+import ./paddle { Paddle }
+import ./picture { Area, Look, Pixel, Rgb }
+import ./pizza_art
+import ./stone { Stone }
+
+// By degrees Celsius.
+const stone_colors = [
+  (240.0, Rgb(56, 104, 168)),
+  (305.0, Rgb(58, 80, 120)),
+  (365.0, Rgb(62, 52, 54)),
+  (400.0, Rgb(88, 48, 40)),
+  (450.0, Rgb(140, 54, 28)),
+]
+
+const flame_colors = [
+  (0.0, Rgb(70, 16, 10)),
+  (0.35, Rgb(204, 48, 12)),
+  (0.7, Rgb(255, 146, 20)),
+  (1.0, Rgb(255, 238, 140)),
+]
+
+const black = Rgb(0, 0, 0)
+const steel = Rgb(190, 198, 208)
+const wood = Rgb(196, 150, 96)
+
+fn nearest_tile(x: F64, y: F64) -> Point {
+  Point(x.round().to_int_clamped(-1, floor.columns), y.round().to_int_clamped(-1, floor.rows))
+}
+
+// Blends the heat of the four tiles around a position on the stone, so that a cold patch is round.
+fn degrees_at(stone: Stone, x: F64, y: F64) -> F64 {
+  corner = nearest_tile(x.floor(), y.floor())
+  var total = 0.0, weights = 0.0
+  for offset in [Point(0, 0), Point(1, 0), Point(0, 1), Point(1, 1)] {
+    tile = corner.plus(offset)
+    heat = stone.heat_at(tile) else continue
+    weight = (1.0 - (x - F64(tile.x)).abs()) * (1.0 - (y - F64(tile.y)).abs())
+    total += weight * F64(heat) / 100.0
+    weights += weight
+  }
+
+  total / weights
+}
+
+// How bright the fire is, up to about 1. Its tongues lick a little way over the stone.
+fn flame_at(x: F64, y: F64, now: Int) -> F64 {
+  time = F64(now)
+  tongues = (y * 2.3 + time * 0.5).sin() * (y * 0.9 - time * 0.31).sin()
+  flicker = (x * 3.1 - time * 1.3 + y * 1.7).sin()
+  1.05 - (x - 0.5) * 0.2 - ((y - 8.3) / 7.5).powi(2) + 0.24 * tongues + 0.08 * flicker
+}
+
+fn floor_pixel(stone: Stone, x: F64, y: F64, now: Int) -> Pixel {
+  tile = nearest_tile(x, y)
+  match floor.tile_at(tile) {
+    :wall => {
+      brick = ((tile.x + tile.y % 2) / 2 * 5 + tile.y * 3).floor_mod(4)
+      Pixel { color: Rgb(126, 92, 74).mix(Rgb(158, 120, 94), F64(brick) / 3.0), symbol: '#' }
+    }
+    :counter => Pixel { color: Rgb(36, 38, 42), symbol: ' ' }
+    :fire => Pixel { color: picture.gradient(flame_colors, flame_at(x, y, now)), symbol: '^' }
+    :stone => {
+      // Steps of five degrees let neighbors share a color, so that less is sent to the terminal.
+      degrees = (degrees_at(stone, x, y) / 5.0).round() * 5.0
+      flame = flame_at(x, y, now)
+      Pixel {
+        color: if flame > 0.28 {
+          picture.gradient(flame_colors, flame)
+        } else {
+          picture.gradient(stone_colors, degrees)
+        },
+        symbol: if degrees < 310.0 { ':' } else if degrees < 350.0 { '.' } else { ' ' },
+      }
+    }
+  }
+}
+
+fn paddle_pixel(paddle: Paddle, x: F64, y: F64) -> Pixel? {
+  (from_blade_x, from_blade_y) = (x - F64(paddle.blade.x), y - F64(paddle.blade.y))
+  if from_blade_x.hypot(from_blade_y) < 1.35 { return Pixel { color: steel, symbol: '@' } }
+
+  handle = paddle.hand().minus(paddle.blade)
+  across = from_blade_x * F64(handle.y) - from_blade_y * F64(handle.x)
+  is_on_handle = from_blade_y > 0.0 and across.abs() < 0.36 * F64(handle.squared_length()).sqrt()
+  if is_on_handle { Pixel { color: wood, symbol: '|' } } else { none }
+}
+
+fn oven_pixel(oven: Oven, x: F64, y: F64, now: Int) -> Pixel {
+  var is_in_shadow = false
+  for index, pizza in oven.pizzas {
+    (offset_x, offset_y) = (x - F64(pizza.center.x), y - F64(pizza.center.y))
+
+    // A pizza that's off the stone casts a shadow, and looks larger when it's up in the dome.
+    (size, shadow) = match height_of(index, oven.hold) {
+      :on_stone => (1.0, 0.0)
+      :on_paddle => (1.0, 0.5)
+      :in_dome => (1.1, 1.2)
+    }
+
+    if pizza_art.pixel(pizza, :top, offset_x / size, offset_y / size) is some(pixel) {
+      return pixel
+    }
+
+    if (offset_x - shadow).hypot(offset_y - shadow / 2.0) < pizza_art.radius { is_in_shadow = true }
+  }
+
+  beneath = paddle_pixel(oven.paddle, x, y) else floor_pixel(oven.stone, x, y, now)
+  if is_in_shadow { Pixel { ..beneath, color: beneath.color.mix(black, 0.6) } } else { beneath }
+}
+
+// The cells that the picture takes when a tile is `scale` pixels wide.
+pub fn size(scale: Int) -> (Int, Int) { (floor.columns * scale, floor.rows * scale / 2) }
+
+// Draws the oven to fill an area of that size.
+pub fn draw(edit frame: Frame, area: Area, look: Look, oven: Oven, now: Int) {
+  scale = F64(area.width / floor.columns)
+  picture.paint(
+    edit frame,
+    area,
+    look,
+    (x, y) => oven_pixel(oven, x / scale - 0.5, y / scale - 0.5, now),
+  )
+}
+
+// The column and row at which a label two cells wide is centered on a tile.
+pub fn cell_of(area: Area, tile: Point) -> (Int, Int) {
+  scale = area.width / floor.columns
+  (area.column + tile.x * scale + scale / 2 - 1, area.row + (tile.y * scale + scale / 2) / 2)
+}
