@@ -3,15 +3,12 @@ import ./night { Night }
 import ./order { Order }
 import ./pizza { Recipe }
 
+const names = ["Ada", "Bea", "Carlo", "Dev", "Elsa", "Femi", "Gino"]
+
 // Each guest orders a tick after the one before, and waits for a minute.
 pub fn guests_for(recipes: [Recipe]) -> List<Guest> {
   List.filled_by(recipes.size, index => {
-    order = Order {
-      customer: "Guest{index}",
-      recipe: recipes[index],
-      top: :golden,
-      bottom: :golden,
-    }
+    order = Order { customer: names[index], recipe: recipes[index], top: :golden, bottom: :golden }
 
     Guest { order, patience: 600, gap: 1 }
   })
