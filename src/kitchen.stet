@@ -1,0 +1,90 @@
+// The screen that's shown during play: the oven and its panel, with a line above and two below.
+import extra/tui { Frame }
+import ./labels
+import ./night { Night }
+import ./oven { is_out }
+import ./panel
+import ./picture { Area, Look }
+import ./rail
+import ./scene
+
+const key_help = "←↑↓→ move  Space pick/set  z x turn  c lift  Enter make/serve  b bin  p help"
+
+// The most pixels to a tile that leave room for the rest.
+fn largest_scale(columns: Int, rows: Int) -> Int {
+  for scale in [4, 3] {
+    (width, height) = scene.size(scale)
+    if width + 1 + panel.width <= columns and height + 3 <= rows { return scale }
+  }
+
+  2
+}
+
+// What a new player would want to do next.
+fn hint(night: Night) -> Text {
+  oven = night.oven
+  index = oven.touched() else {
+    if rail.slips(night).any(slip => slip.pizza_id is none) {
+      return "A ticket is NEW. Press Enter, or its number, to make that pizza."
+    }
+
+    return "Blue stone is cold, and cooks a bottom slowly until it recovers."
+  }
+
+  pizza = oven.pizzas[index]
+  slip = rail.slip_for(night, pizza.id)
+    else return "This one is a spare. Bring it out and bin it, or keep it for a later ticket."
+  hold = oven.hold else {
+    if slip.order.judge(pizza).grade is :perfect {
+      return "Just right! Pick it up with Space, and bring it out."
+    }
+
+    return "Turn the pale side to the fire, or leave it to bake. Green is just right."
+  }
+
+  if is_out(pizza) and pizza.slices.any(slice => slice.bottom > 0) {
+    return "Press Enter to serve {slip.order.customer}."
+  }
+
+  if hold.is_lifted {
+    return "In the dome the top browns fast, and the bottom waits. Press c to lower it."
+  }
+
+  "The bottom only cooks on the stone. Find a spot, and set it down with Space."
+}
+
+fn draw_header(edit frame: Frame, night: Night) {
+  expected = night.visits.count(visit => visit.status is :expected)
+  walked_out = night.visits.count(visit => visit.status is :walked_out)
+  score = "{expected} to come   {walked_out} walked out   ★ {night.stars()}   ${night.dollars()}"
+  frame.put(0, 0, "SIX PIZZAS, ONE FIRE", labels.heading)
+  frame.put(frame.columns - score.char_count(), 0, score, labels.strong)
+}
+
+fn draw_badges(edit frame: Frame, area: Area, night: Night) {
+  for index, pizza in night.oven.pizzas {
+    (column, row) = scene.cell_of(area, pizza.center)
+    text = rail.slip_for(night, pizza.id).map(slip => "#{slip.number}") else "--"
+    style = if night.oven.touched() == some(index) { labels.active_badge } else { labels.badge }
+    frame.put(column, row, text, style)
+  }
+}
+
+// Returns the screen at the largest size that fits in these columns and rows.
+pub fn render(night: Night, notice: Text?, look: Look, columns: Int, rows: Int) -> Frame {
+  (width, height) = scene.size(largest_scale(columns, rows))
+  area = Area { column: 0, row: 1, width, height }
+  var frame = Frame.new((width + 1 + panel.width, height + 3))
+  draw_header(edit frame, night)
+  scene.draw(edit frame, area, look, night.oven, night.now)
+  draw_badges(edit frame, area, night)
+  frame.put_frame(width + 1, 1, panel.render(night))
+  frame.put(
+    0,
+    height + 1,
+    notice else hint(night),
+    if notice is none { labels.plain } else { labels.warning },
+  )
+  frame.put(0, height + 2, key_help, labels.faint)
+  frame
+}
