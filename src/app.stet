@@ -1,14 +1,23 @@
 // What the player can ask for, and what they're told when it can't be done.
 import ./crowd { ticks_per_second }
 import ./night { Move, Night, TicketError, TicketNumber }
+import ./order { Order }
 import ./oven { Refusal }
+import ./pizza { Pizza }
 import ./rail
 
 const notice_ticks = 3 * ticks_per_second
 
 data Notice { text: Text, until: Int }
 
-pub type App { pub readonly night: Night, last_notice: Notice? = none }
+// The clock runs only while the player is cooking.
+pub type Screen = cooking | served(Order, Pizza)
+
+pub type App {
+  pub readonly screen: Screen = :cooking,
+  pub readonly night: Night,
+  last_notice: Notice? = none,
+}
 
 pub fn App.new(take night: Night) -> App { App { night } }
 
@@ -29,11 +38,20 @@ pub fn App.work(edit self, move: Move) {
   @night.work(move) catch refusal { @tell(refusal.message) }
 }
 
+fn App.serve(edit self, number: TicketNumber) {
+  index = @night.serve(number)
+  visit = @night.visits[index]
+  :served(pizza) = visit.status else panic("the guest was just served")
+  @screen = :served(visit.guest.order, pizza)
+}
+
+pub fn App.resume(edit self) { @screen = :cooking }
+
 // Makes this ticket's pizza if the paddle is empty, and otherwise serves the ticket.
 pub fn App.use_ticket(edit self, number: TicketNumber) {
   @last_notice = none
   {
-    if @night.oven.hold is none { @night.make(number) } else { _ = @night.serve(number) }
+    if @night.oven.hold is none { @night.make(number) } else { @serve(number) }
   } catch e {
     match e {
       Refusal(refusal) => @tell(refusal.message)

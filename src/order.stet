@@ -5,13 +5,17 @@ import ./pizza { Browning, Pizza, Recipe, Slice, slice_count }
 // numbers, so a grade never hangs on a digit that isn't shown.
 pub type Shade = Int where 0 <= it <= 99
 
-pub fn shade_of(browning: Browning) -> Shade { browning / 1000 }
+const browning_per_shade = 1000
+
+fn shade_of(browning: Browning) -> Shade { browning / browning_per_shade }
 
 pub table Doneness | shade: Shade {
   light            | 40
   golden           | 55
   charred          | 70
 }
+
+pub fn Doneness.browning(self) -> Browning { @shade * browning_per_shade }
 
 pub data Order { customer: Text, recipe: Recipe, top: Doneness, bottom: Doneness }
 

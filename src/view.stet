@@ -2,6 +2,7 @@
 import extra/term_ui as ui
 import extra/tui { Frame, Key }
 import ./app { App }
+import ./card
 import ./crowd { ticks_per_second }
 import ./kitchen
 import ./night { Move, max_tickets }
@@ -48,8 +49,18 @@ fn cook(edit app: App) {
   }
 }
 
+fn handle_events(edit app: App) {
+  match app.screen {
+    :cooking => cook(edit app)
+    :served(_, _) => if ui.is_pressed(:enter) or ui.is_pressed(:char(' ')) { app.resume() }
+  }
+}
+
 fn render(app: App, look: Look, columns: Int, rows: Int) -> Frame {
-  kitchen.render(app.night, app.notice(), look, columns, rows)
+  match app.screen {
+    :cooking => kitchen.render(app.night, app.notice(), look, columns, rows)
+    :served(order, pizza) => card.render(order, pizza, look)
+  }
 }
 
 // This runs again after every key or timer, so the state changes only inside a handler.
@@ -62,7 +73,7 @@ pub fn show(edit app: App, look: Look) {
       return
     }
 
-    cook(edit app)
+    handle_events(edit app)
     if ui.is_pressed(:char('q')) { ui.quit() }
     ui.canvas((edit frame) => {
       screen = render(app, look, columns, rows)

@@ -85,3 +85,21 @@ test "the clock stops while the terminal is too small" {
   game.wait(1s)
   expect game.app.night.now == start + 10
 }
+
+test "a pizza that's served is shown, and the oven waits until it's been read" {
+  var game = three_tickets()
+  game.press("\rdWW ")
+  game.wait(21s)
+  game.press("X")
+  game.wait(21s)
+  game.press(" SS\r")
+  expect game.screen().contains("★★★  Perfetto!  $20")
+
+  served = game.app.night
+  game.press("w2")
+  game.wait(1s)
+  expect game.app.night == served
+
+  game.press("\r")
+  expect game.screen().contains("★ 3   $20")
+}
