@@ -1,5 +1,5 @@
-// What the player can ask for, and what they're told when it can't be done.
-import ./crowd { ticks_per_second }
+// Which screen the player is on, what they can ask for, and what they're told if it can't be done.
+import ./crowd { Crowd, Guest, ticks_per_second }
 import ./night { Move, Night, TicketError, TicketNumber }
 import ./order { Order }
 import ./oven { Refusal }
@@ -11,15 +11,44 @@ const notice_ticks = 3 * ticks_per_second
 data Notice { text: Text, until: Int }
 
 // The clock runs only while the player is cooking.
-pub type Screen = cooking | served(Order, Pizza)
+pub type Screen = menu | help | cooking | served(Order, Pizza) | takings
 
 pub type App {
-  pub readonly screen: Screen = :cooking,
+  pub readonly screen: Screen = :menu,
+  pub readonly crowd: Crowd = :quiet,
   pub readonly night: Night,
+  next_seed: Int,
   last_notice: Notice? = none,
 }
 
-pub fn App.new(take night: Night) -> App { App { night } }
+pub fn App.new(seed: Int) -> App { App { night: Night([]), next_seed: seed } }
+
+// Moves the menu's choice by this many places, as far as either end.
+pub fn App.choose_crowd(edit self, places: Int) {
+  if Crowd.all.get(Int(@crowd) + places) is some(crowd) { @crowd = crowd }
+}
+
+pub fn App.open(edit self) {
+  @open_for(@crowd.invite(@next_seed))
+  @next_seed = @next_seed +% 1  // Any number is a seed, so this may wrap.
+}
+
+// A night begins on the help page, so that there's time to read it.
+pub fn App.open_for(edit self, guests: [Guest]) {
+  require not guests.is_empty()
+
+  @night = Night(guests)
+  @last_notice = none
+  @screen = :help
+}
+
+pub fn App.pause(edit self) { @screen = :help }
+
+pub fn App.resume(edit self) {
+  @screen = if @night.is_over() { :takings } else { :cooking }
+}
+
+pub fn App.show_menu(edit self) { @screen = :menu }
 
 // Why the last thing that the player tried was refused, if that was just now.
 pub fn App.notice(self) -> Text? {
@@ -31,7 +60,10 @@ fn App.tell(edit self, text: Str) {
   @last_notice = Notice { text, until: @night.now + notice_ticks }
 }
 
-pub fn App.tick(edit self) { @night.tick() }
+pub fn App.tick(edit self) {
+  @night.tick()
+  if @night.is_over() { @screen = :takings }
+}
 
 pub fn App.work(edit self, move: Move) {
   @last_notice = none
@@ -44,8 +76,6 @@ fn App.serve(edit self, number: TicketNumber) {
   :served(pizza) = visit.status else panic("the guest was just served")
   @screen = :served(visit.guest.order, pizza)
 }
-
-pub fn App.resume(edit self) { @screen = :cooking }
 
 // Makes this ticket's pizza if the paddle is empty, and otherwise serves the ticket.
 pub fn App.use_ticket(edit self, number: TicketNumber) {

@@ -5,8 +5,6 @@ import screen_io { ScreenIo }
 import terminal
 import extra/term_ui as ui
 import ./app { App }
-import ./crowd { Crowd }
-import ./night { Night }
 import ./picture { Look }
 import ./view
 
@@ -37,7 +35,7 @@ fn run_on_screen(edit app: App) -> ui.Ending {
 
 fn main() -> u8 {
   options = cli.read<Options>("six-pizzas") catch e { return cli.report(e) }
-  var app = App(Night(Crowd.busy.invite(options.seed else Random.below(1_000_000))))
+  var app = App(options.seed else Random.below(1_000_000))
   ending = run_on_screen(edit app) catch e {
     return io.report(1, "six-pizzas: can't use the terminal: {e}")
   }

@@ -6,6 +6,7 @@ import ./card
 import ./crowd { ticks_per_second }
 import ./kitchen
 import ./night { Move, max_tickets }
+import ./pages
 import ./picture { Look }
 
 const min_columns = 80
@@ -34,6 +35,8 @@ fn Binding.repeats(self) -> Int {
   if ui.is_pressed(arrow, mods: :shift) { shifted_repeats } else { 0 }
 }
 
+fn is_any_pressed(keys: [Key]) -> Bool { keys.any(key => ui.is_pressed(key)) }
+
 fn cook(edit app: App) {
   if ui.every("tick", 1s / ticks_per_second) { app.tick() }
   for binding in repeatable {
@@ -44,22 +47,38 @@ fn cook(edit app: App) {
   if ui.is_pressed(:char('c')) { app.work(:lift_or_lower) }
   if ui.is_pressed(:char('b')) { app.work(:bin) }
   if ui.is_pressed(:enter) { app.use_next_ticket() }
+  if is_any_pressed([:char('p'), :char('?'), :escape]) { app.pause() }
   for number in 1..=max_tickets {
     if ui.is_pressed(:char(Char(u8('0' + number)))) { app.use_ticket(number) }
   }
 }
 
 fn handle_events(edit app: App) {
+  // q is beside the keys that move the paddle, so during play it takes two to quit.
+  if ui.is_pressed(:char('q')) {
+    if app.screen is :cooking | :served(_, _) { app.pause() } else { ui.quit() }
+  }
+
   match app.screen {
+    :menu => {
+      if is_any_pressed([:up, :char('w')]) { app.choose_crowd(-1) }
+      if is_any_pressed([:down, :char('s')]) { app.choose_crowd(1) }
+      if ui.is_pressed(:enter) { app.open() }
+    }
+    :help => if is_any_pressed([:enter, :char(' '), :char('p'), :escape]) { app.resume() }
     :cooking => cook(edit app)
-    :served(_, _) => if ui.is_pressed(:enter) or ui.is_pressed(:char(' ')) { app.resume() }
+    :served(_, _) => if is_any_pressed([:enter, :char(' ')]) { app.resume() }
+    :takings => if ui.is_pressed(:char('n')) { app.show_menu() }
   }
 }
 
 fn render(app: App, look: Look, columns: Int, rows: Int) -> Frame {
   match app.screen {
+    :menu => pages.menu(app.crowd, look)
+    :help => pages.help()
     :cooking => kitchen.render(app.night, app.notice(), look, columns, rows)
     :served(order, pizza) => card.render(order, pizza, look)
+    :takings => pages.takings(app.night)
   }
 }
 
@@ -74,7 +93,6 @@ pub fn show(edit app: App, look: Look) {
     }
 
     handle_events(edit app)
-    if ui.is_pressed(:char('q')) { ui.quit() }
     ui.canvas((edit frame) => {
       screen = render(app, look, columns, rows)
       frame.put_frame((columns - screen.columns) / 2, (rows - screen.rows) / 2, screen)

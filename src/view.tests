@@ -1,6 +1,6 @@
 // A Session runs the view with no terminal.
 import ./floor { Point }
-import ./helpers { night_of }
+import ./helpers { guests_for }
 import ./oven { height_of }
 
 type Game { app: App, session: ui.Session }
@@ -11,7 +11,13 @@ fn Game.new(take app: App) -> Game {
   game
 }
 
-fn three_tickets() -> Game { Game(App(night_of([:margherita, :funghi, :margherita]))) }
+fn three_tickets() -> Game {
+  var app = App(0)
+  app.open_for(guests_for([:margherita, :funghi, :margherita]))
+  app.resume()
+  for _ in 0..2 { app.tick() }
+  Game(app)
+}
 
 fn Game.screen(edit self) -> Text {
   @session
@@ -102,4 +108,62 @@ test "a pizza that's served is shown, and the oven waits until it's been read" {
 
   game.press("\r")
   expect game.screen().contains("★ 3   $20")
+}
+
+test "the menu opens the chosen night, by way of the help page" {
+  var game = Game(App(0))
+  game.press("wsssw")
+  expect game.screen().contains("> A usual Friday")
+
+  game.press("\r")
+  expect game.screen().contains("HOW TO COOK")
+
+  game.press("\r")
+  expect game.screen().contains("13 to come")
+}
+
+test "during play, one q stops the clock and a second quits" {
+  var game = three_tickets()
+  game.press("q")
+  game.wait(1s)
+  expect game.app.night == three_tickets().app.night and not game.session.has_quit()
+
+  game.press("q")
+  expect game.session.has_quit()
+}
+
+test "the last pizza is shown before the takings, and the next night has new guests" {
+  var game = Game(App(Int.max_value()))
+  game.press("\r")
+  for _ in 0..8 {
+    game.press("\r")
+    game.wait(100ms)
+    game.press("\r\r")
+    expect game.screen().contains("Sent back")
+  }
+
+  game.press("\r")
+  expect game.screen().contains("$0 in the till, and 0 of 24 stars")
+
+  guests = game.app.night.visits.map(visit => visit.guest)
+  game.press("n\r")
+  expect game.app.night.now == 0 and game.app.night.visits.map(visit => visit.guest) != guests
+}
+
+test "the night closes when its last guest walks out" {
+  var game = three_tickets()
+  for _ in 0..600 { game.app.tick() }
+  expect game.screen().contains("CLOSING TIME") and game.screen().count("walked out") == 3
+}
+
+test "whatever is pressed, there's a screen to show and a key to press" (choices: List<u8>) {
+  var game = three_tickets()
+  game.press("\rWWW \rW")
+  for choice in choices.first_items(40) {
+    events = game.session.active_events()
+    expect not events.is_empty()
+    game.session.send_event(events[choice % events.size])
+    game.session.advance(100ms)
+    expect not game.screen().is_blank()
+  }
 }

@@ -29,10 +29,14 @@ fn main() {
   :started(child) = exec.start(program, options) else panic("it didn't start")
   terminal = Exec.stream(child, :input) else panic("it has no terminal")
   var screen = tui.Pane.new(80, 24, 0)
+  wait_for(terminal, edit screen, "A rainy Friday")
+  terminal.add("\r\r".bytes)
   wait_for(terminal, edit screen, "NEW")
-  terminal.add("\r".bytes)
-  wait_for(terminal, edit screen, "On the paddle")
-  terminal.add("q".bytes)
+  terminal.add("\rWW ".bytes)
+  wait_for(terminal, edit screen, "On the stone")
+  terminal.add(" SS\r".bytes)
+  wait_for(terminal, edit screen, "Sent back")
+  terminal.add("qq".bytes)
 
   // Read to the end, since it can't end while the terminal's buffer is full.
   while tasks.limit_waits(10s, () => terminal.next()) is not none {}
