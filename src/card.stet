@@ -10,7 +10,7 @@ const side_width = 40
 const plate_row = 5
 const plate_width = 18
 const plate_height = 9
-const pixels_per_tile = 3.0
+const pixels_per_tile = 2.8
 const first_slice_row = plate_row + plate_height
 const gauge_cells = 20
 const shades_per_cell = 5

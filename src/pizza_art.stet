@@ -11,7 +11,7 @@ const sauce_radius = 2.1
 
 const browns = [
   (0.0, Rgb(250, 246, 228)),
-  (25.0, Rgb(250, 234, 170)),
+  (25.0, Rgb(250, 236, 156)),
   (40.0, Rgb(246, 208, 104)),
   (55.0, Rgb(226, 158, 52)),
   (70.0, Rgb(168, 96, 30)),

@@ -9,11 +9,12 @@ import ./stone { Stone }
 
 // By degrees Celsius.
 const stone_colors = [
-  (240.0, Rgb(56, 104, 168)),
-  (305.0, Rgb(58, 80, 120)),
+  (240.0, Rgb(44, 110, 180)),
+  (305.0, Rgb(44, 80, 124)),
   (365.0, Rgb(62, 52, 54)),
-  (400.0, Rgb(88, 48, 40)),
-  (450.0, Rgb(140, 54, 28)),
+  (400.0, Rgb(86, 42, 36)),
+  (420.0, Rgb(102, 28, 22)),
+  (450.0, Rgb(138, 34, 16)),
 ]
 
 const flame_colors = [
@@ -25,7 +26,7 @@ const flame_colors = [
 
 const black = Rgb(0, 0, 0)
 const steel = Rgb(190, 198, 208)
-const wood = Rgb(196, 150, 96)
+const wood = Rgb(204, 162, 104)
 
 fn nearest_tile(x: F64, y: F64) -> Point {
   Point(x.round().to_int_clamped(-1, floor.columns), y.round().to_int_clamped(-1, floor.rows))
@@ -59,7 +60,7 @@ fn floor_pixel(stone: Stone, x: F64, y: F64, now: Int) -> Pixel {
   match floor.tile_at(tile) {
     :wall => {
       brick = ((tile.x + tile.y % 2) / 2 * 5 + tile.y * 3).floor_mod(4)
-      Pixel { color: Rgb(126, 92, 74).mix(Rgb(158, 120, 94), F64(brick) / 3.0), symbol: '#' }
+      Pixel { color: Rgb(126, 92, 74).mix(Rgb(152, 113, 92), F64(brick) / 3.0), symbol: '#' }
     }
     :counter => Pixel { color: Rgb(36, 38, 42), symbol: ' ' }
     :fire => Pixel { color: picture.gradient(flame_colors, flame_at(x, y, now)), symbol: '^' }
