@@ -7,9 +7,9 @@ pub const ticks_per_second = 10
 
 // The gap between orders shrinks steadily from the first to the last. Times are in seconds.
 pub table Crowd | title: Str       | guests: Int | first_gap: Int | last_gap: Int | patience: Int {
-  quiet         | "A rainy Friday" | 8           | 40             | 20            | 180
-  busy          | "A usual Friday" | 14          | 26             | 10            | 150
-  slammed       | "Payday Friday"  | 20          | 14             | 6             | 130
+  quiet         | "A rainy Friday" | 8           | 30             | 16            | 180
+  busy          | "A usual Friday" | 14          | 16             | 8             | 150
+  slammed       | "Payday Friday"  | 20          | 8              | 5             | 130
 }
 
 const names = """

@@ -1,4 +1,6 @@
+import ./crowd { Crowd }
 import ./helpers { guests_for, night_of }
+import ./order { Doneness, Order, Side }
 
 test "a pizza that's served can't be served again, nor its ticket filled again" {
   var night = night_of([:funghi, :funghi])
@@ -68,4 +70,62 @@ test "the next guest comes at once if nobody is waiting" {
   _ = night.serve(1)
   night.tick()
   expect night.find_ticket(1) == 1
+}
+
+test "orders pile up to a full rail, and a night ends even if nobody cooks" {
+  var night = Night.new(each(Crowd.busy, Crowd.slammed).invite(1)), most_waiting = 0
+  while not night.is_over() {
+    expect night.now < 6000
+    night.tick()
+    most_waiting = max(most_waiting, night.visits.count(visit => visit.status is :waiting(_)))
+  }
+
+  expect most_waiting == 6
+}
+
+// Turns the only pizza once a second, until some slice has this side as ordered.
+fn turn_until_done(edit night: Night, order: Order, side: Side) {
+  while night.oven.pizzas[0].slices.all(slice => order.excess(slice, side) < 0) {
+    night.work(:turn(:clockwise))
+    for _ in 0..10 { night.tick() }
+  }
+}
+
+// At five keys a second.
+fn walk(edit night: Night, direction: Direction, tiles: Int) {
+  for _ in 0..tiles {
+    night.work(:slide(direction))
+    for _ in 0..2 { night.tick() }
+  }
+}
+
+test "every order that a guest can give can be cooked perfectly, in time" {
+  order = Order {
+    customer: "Ada",
+    recipe: each(Recipe.all),
+    top: each(Doneness.all),
+    bottom: each(Doneness.all),
+  }
+
+  var night = Night.new([Guest { order, patience: Crowd.slammed.patience * 10, gap: 0 }])
+  night.make(1)
+  walk(edit night, :inward, 8)
+  walk(edit night, :right, 9)
+  night.work(:pick_up_or_set_down)
+
+  // It's moved off its own cold patch part way, or a light top would be done before a dark bottom.
+  turn_until_done(edit night, Order { ..order, bottom: :light }, :bottom)
+  night.work(:pick_up_or_set_down)
+  walk(edit night, :inward, 4)
+  night.work(:pick_up_or_set_down)
+  turn_until_done(edit night, order, :bottom)
+
+  night.work(:lift_or_lower)
+  turn_until_done(edit night, order, :top)
+  night.work(:lift_or_lower)
+  walk(edit night, :outward, 6)
+  walk(edit night, :left, 4)
+  walk(edit night, :outward, 3)
+  _ = night.serve(1)
+  expect night.visits[0].grade() == :perfect
 }
