@@ -1,8 +1,8 @@
 // The screen that's shown during play: the oven and its panel, with a line above and two below.
 import extra/tui { Frame }
+import ./hints { hint }
 import ./labels
 import ./night { Night }
-import ./oven { is_out }
 import ./panel
 import ./picture { Area, Look }
 import ./rail
@@ -18,39 +18,6 @@ fn largest_scale(columns: Int, rows: Int) -> Int {
   }
 
   2
-}
-
-// What a new player would want to do next.
-fn hint(night: Night) -> Text {
-  oven = night.oven
-  index = oven.touched() else {
-    if rail.slips(night).any(slip => slip.pizza_id is none) {
-      return "A ticket is NEW. Press Enter, or its number, to make that pizza."
-    }
-
-    return "Blue stone is cold, and cooks a bottom slowly until it recovers."
-  }
-
-  pizza = oven.pizzas[index]
-  slip = rail.slip_for(night, pizza.id)
-    else return "This one is a spare. Bring it out and bin it, or keep it for a later ticket."
-  hold = oven.hold else {
-    if slip.order.judge(pizza).grade is :perfect {
-      return "Just right! Pick it up with Space, and bring it out."
-    }
-
-    return "Turn the pale side to the fire, or leave it to bake. Green is just right."
-  }
-
-  if is_out(pizza) and pizza.slices.any(slice => slice.bottom > 0) {
-    return "Press Enter to serve {slip.order.customer}."
-  }
-
-  if hold.is_lifted {
-    return "In the dome the top browns fast, and the bottom waits. Press c to lower it."
-  }
-
-  "The bottom only cooks on the stone. Find a spot, and set it down with Space."
 }
 
 fn draw_header(edit frame: Frame, night: Night) {

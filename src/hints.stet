@@ -1,0 +1,49 @@
+// One line of advice on what to do next.
+import ./night { Night }
+import ./order { Order, Side, grade_of }
+import ./oven { height_of, is_out }
+import ./pizza { Height, Pizza }
+import ./rail
+
+type Progress = too_pale | just_right | too_dark
+
+// Too dark comes first, since it can't be mended.
+fn progress(order: Order, pizza: Pizza, side: Side) -> Progress {
+  excesses = pizza.slices.map(slice => order.excess(slice, side))
+  faults = excesses.filter(excess => grade_of(excess.abs()) is not :perfect)
+  if faults.any(excess => excess > 0) { return :too_dark }
+  if faults.is_empty() { :just_right } else { :too_pale }
+}
+
+table advice(top: Progress, bottom: Progress, height: Height) -> Str {
+  :just_right | :just_right | :on_stone => "Just right! Pick it up, and bring it out."
+  :just_right | :just_right | _         => "Just right! Bring it out through the mouth."
+  :too_dark   | _           | _         => "It's getting too dark. Turn it, or get it out."
+  _           | :too_dark   | _         => "The bottom's too dark. Keep it off the stone."
+  _           | :just_right | :in_dome  => "The top browns fast up here. Keep it turning."
+  _           | :just_right | _         => "The bottom's done. Lift it to finish the top."
+  :just_right | _           | :on_stone => "The top's done. Find hot stone far from the fire."
+  _           | _           | :on_stone => "Turn the pale side to the fire now and then."
+  _           | _           | _         => "Set it on hot stone with Space to cook the bottom."
+}
+
+pub fn hint(night: Night) -> Text {
+  index = night.oven.touched() else {
+    if rail.slips(night).any(slip => slip.pizza_id is none) {
+      return "A ticket is NEW. Press Enter, or its number, to make that pizza."
+    }
+
+    return "Blue stone is cold, and cooks a bottom slowly until it recovers."
+  }
+
+  pizza = night.oven.pizzas[index]
+  slip = rail.slip_for(night, pizza.id)
+    else return "This one is a spare. Bring it out and bin it, or keep it for a later ticket."
+  if is_out(pizza) {
+    if pizza.slices.all(slice => slice.bottom == 0) { return "Push it into the oven with ↑." }
+    return "Press Enter to serve {slip.order.customer}, or b to bin it."
+  }
+
+  (top, bottom) = (progress(slip.order, pizza, :top), progress(slip.order, pizza, :bottom))
+  advice(top, bottom, height_of(index, night.oven.hold))
+}

@@ -1,0 +1,30 @@
+import ./helpers { night_of }
+
+test "the hints follow a pizza from its ticket until it's overdone" {
+  var night = night_of([:margherita])
+  expect hint(night).starts_with("A ticket is NEW")
+
+  night.make(1)
+  expect hint(night).starts_with("Push it into the oven")
+
+  night.work(:slide(:right))
+  for _ in 0..8 { night.work(:slide(:inward)) }
+  expect hint(night).starts_with("Set it on hot stone")
+
+  night.work(:pick_up_or_set_down)
+  for _ in 0..210 { night.tick() }
+  expect hint(night).starts_with("Turn the pale side")
+
+  for _ in 0..4 { night.work(:turn(:clockwise)) }
+  for _ in 0..210 { night.tick() }
+  expect hint(night).starts_with("Just right! Pick it up")
+
+  night.work(:pick_up_or_set_down)
+  expect hint(night).starts_with("Just right! Bring it out")
+
+  for _ in 0..100 { night.tick() }
+  expect hint(night).starts_with("It's getting too dark")
+
+  for _ in 0..8 { night.work(:slide(:outward)) }
+  expect hint(night).starts_with("Press Enter to serve Ada")
+}
