@@ -37,8 +37,14 @@ pub type Oven {
 }
   // No two pizzas overlap, and the paddle is clear of every pizza that its blade isn't under.
   claim nothing_collides(@paddle, @pizzas)
-  claim if @hold is some(hold) { hold.index < @pizzas.size }
+
+  // The held pizza is over the blade, and no other lies in the mouth.
+  claim if @hold is some(hold) {
+    hold.index < @pizzas.size and is_within(@paddle.blade, @pizzas[hold.index].center, 3)
+  }
   claim every i, pizza in @pizzas { @hold?.index == some(i) or pizza.center.y <= last_baking_row }
+
+  // No two pizzas have the same id.
   claim every j, pizza in @pizzas {
     pizza.id < @next_id and every i in 0..j { @pizzas[i].id < pizza.id }
   }
@@ -139,7 +145,10 @@ pub fn Oven.has_room_for(self, to: Paddle) -> Bool {
 
 // Moves the paddle by one step. Returns false, and moves nothing, if that isn't possible.
 pub fn Oven.step_to(edit self, to: Paddle) -> Bool {
-  claim @paddle.is_one_step_from(old @paddle)
+  claim (@paddle.grip - old @paddle.grip).abs() <= 1
+    and is_within(@paddle.blade, old @paddle.blade, 2)
+  claim @pizzas.size == old @pizzas.size
+  claim every i, pizza in old @pizzas { @hold?.index == some(i) or @pizzas[i] == pizza }
 
   if not (to.is_one_step_from(@paddle) and @has_room_for(to)) { return false }
   @pizzas = @pizzas_after(to)
