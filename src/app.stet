@@ -71,6 +71,11 @@ pub fn App.work(edit self, move: Move) {
 }
 
 fn App.serve(edit self, number: TicketNumber) {
+  // One key both makes and serves, so pressing it twice would otherwise lose a customer.
+  if @night.oven.held() is some(held) and held.is_dough() {
+    return @tell("That's raw dough. Bake it on the stone first.")
+  }
+
   index = @night.serve(number)
   visit = @night.visits[index]
   :served(pizza) = visit.status else panic("the guest was just served")

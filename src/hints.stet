@@ -40,7 +40,7 @@ pub fn hint(night: Night) -> Text {
   slip = rail.slip_for(night, pizza.id)
     else return "This one is a spare. Bring it out and bin it, or keep it for a later ticket."
   if is_out(pizza) {
-    if pizza.slices.all(slice => slice.bottom == 0) { return "Push it into the oven with ↑." }
+    if pizza.is_dough() { return "Push it into the oven with ↑." }
     return "Press Enter to serve {slip.order.customer}, or b to bin it."
   }
 

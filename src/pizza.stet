@@ -56,6 +56,9 @@ pub fn Pizza.position_of(self, slice: Size) -> Point {
 // A pizza's radius is two and three quarter tiles.
 pub fn Pizza.covers(self, point: Point) -> Bool { @center.squared_distance(point) <= 7 }
 
+// Returns whether it has yet to spend a tick on the stone.
+pub fn Pizza.is_dough(self) -> Bool { @slices.all(slice => slice.bottom == 0) }
+
 pub fn Pizza.turn(edit self, spin: Spin) {
   @facing = (@facing + if spin is :clockwise { 1 } else { -1 }).floor_mod(slice_count)
 }

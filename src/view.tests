@@ -37,6 +37,13 @@ fn Game.wait(edit self, time: Duration) {
   }
 }
 
+// Gives the pizza on the paddle one tick on the stone, and brings it out again.
+fn Game.bake_briefly(edit self) {
+  @press("Www ")
+  @wait(100ms)
+  @press(" S")
+}
+
 test "arrows and letters move the paddle, and Shift moves it further" {
   var game = three_tickets()
   game.press(each("Wwwsadd", "\x1b[1;2A\x1b[A\x1b[A\x1b[B\x1b[D\x1b[C\x1b[C"))
@@ -57,19 +64,24 @@ test "keys make, turn, lift and bin a pizza" {
 
 test "Enter makes the oldest new ticket, and serves the one that the pizza is for" {
   var game = three_tickets()
-  game.press("\rWWW \r\r")
+  game.press("\rWWW \r")
+  game.bake_briefly()
+  game.press("\r")
   expect game.app.night.visits.map(visit => visit.status is :served(_)) == [false, true, false]
 }
 
 test "a refusal is explained for three seconds" {
   (keys, notice) = each(
-    ("12", "#2 ordered a Funghi."),
+    ("2", "#2 ordered a Funghi."),
     ("5", "Nobody is waiting on #5."),
-    ("1WW\r", "Bring it out through the mouth first."),
-    ("1 ", "Push it all the way onto the stone first."),
+    ("WW\r", "Bring it out through the mouth first."),
+    ("b\r\r", "That's raw dough. Bake it on the stone first."),
+    (" ", "Push it all the way onto the stone first."),
   )
 
   var game = three_tickets()
+  game.press("1")
+  game.bake_briefly()
   game.press(keys)
   game.wait(2900ms)
   expect game.screen().contains(notice)
@@ -138,7 +150,9 @@ test "the last pizza is shown before the takings, and the next night has new gue
   for _ in 0..8 {
     game.press("\r")
     game.wait(100ms)
-    game.press("\r\r")
+    game.press("\r")
+    game.bake_briefly()
+    game.press("\r")
     expect game.screen().contains("Sent back")
   }
 

@@ -34,6 +34,7 @@ fn main() {
   wait_for(terminal, edit screen, "NEW")
   terminal.add("\rWW ".bytes)
   wait_for(terminal, edit screen, "On the stone")
+  wait_for(terminal, edit screen, "0.3")
   terminal.add(" SS\r".bytes)
   wait_for(terminal, edit screen, "Sent back")
   terminal.add("qq".bytes)
