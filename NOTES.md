@@ -15,3 +15,21 @@
 4. **The paddle never passes through another pizza,** and no two pizzas overlap.
 5. **One pizza fills at most one order,** and an order that's been filled stays filled.
 6. **A pizza is graded by its worst slice,** top or bottom, against what the customer ordered.
+
+## Other rules
+- The player steers the blade, and the handle swings by itself to get around what's in front.
+- The thin blade may brush beneath the edge of a crust without moving that pizza.
+- Making a pizza draws the empty paddle out at once, and the pizza starts in the middle of the mouth.
+- A pizza on the paddle browns on top only, and doesn't cool the stone.
+- A pizza is set down only wholly on the stone, and served or binned only once it's half way out.
+- There are at most six pizzas, counting one on the paddle, and at most six tickets.
+- A guest who finds no free ticket waits outside, and their patience starts when they get one. If
+  nobody is waiting, the next guest comes at once.
+- A guest walks out when their time is up. One who sends a pizza back doesn't wait for another.
+- A pizza may go to any ticket for its recipe. Another recipe is refused, and so is dough that has
+  never been on the stone.
+- A pizza with no ticket is a spare, marked `--`, and the oldest ticket that needs its recipe adopts it.
+- A pepperoni's top browns faster than a margherita's, and a funghi's more slowly.
+- Each night's first order is a golden margherita. The night ends when every guest is served or gone.
+- The clock stops on every screen but the oven's, and while the terminal is too small.
+- Nothing is saved between runs.
