@@ -85,9 +85,6 @@ pub proof fn no_point_of_a_clear_handle_touches(
   (hx, hy) = (paddle.blade.x - paddle.grip, paddle.blade.y - grip_row)
   (cx, cy) = (center.x - paddle.grip, center.y - grip_row)
   (hh, hc, cc) = (hx * hx + hy * hy, hx * cx + hy * cy, cx * cx + cy * cy)
-  prove x * x + y * y == hh * part * part - 2 * hc * part * whole + cc * whole * whole
-  prove (hx * cy - hy * cx) * (hx * cy - hy * cx) == hh * cc - hc * hc
-  prove is_within(paddle.blade, center, 3) == (hh - 2 * hc + cc < 9)
   parabola_stays_above_nine(hh, hc, cc, part, whole)
 }
 
@@ -97,16 +94,9 @@ proof fn parabola_stays_above_nine(a: Int, b: Int, c: Int, part: Int, whole: Int
   require if b <= 0 { c >= 9 } else if b >= a { a - 2 * b + c >= 9 } else { a * c - b * b >= 9 * a }
   claim a * part * part - 2 * b * part * whole + c * whole * whole >= 9 * whole * whole
 
-  excess = a * part * part - 2 * b * part * whole + (c - 9) * whole * whole
-  if b <= 0 {
-    prove a * part * part >= 0 and b * part * whole <= 0 and (c - 9) * whole * whole >= 0
-  } else if b >= a {
-    prove a * (whole - part) * (whole - part) >= 0
-    prove (b - a) * whole * (whole - part) >= 0
-    prove (a - 2 * b + c - 9) * whole * whole >= 0
-  } else {
+  // When the vertex lies between the ends, complete the square.
+  if 0 < b < a {
     prove (a * part - b * whole) * (a * part - b * whole) >= 0
     prove (a * c - b * b - 9 * a) * whole * whole >= 0
-    prove a * excess >= 0
   }
 }
