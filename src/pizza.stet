@@ -82,8 +82,6 @@ fn top_gain(recipe: Recipe, position: Point, height: Height) -> Gain {
 const browning_heat = 150_00
 
 fn bottom_gain(heat: Heat?, height: Height) -> Gain {
-  claim if height is not :on_stone { result == 0 }
-
   if height is :on_stone and heat is some(beneath) and beneath > browning_heat {
     return (beneath - browning_heat) / 150
   }
@@ -91,24 +89,40 @@ fn bottom_gain(heat: Heat?, height: Height) -> Gain {
   0
 }
 
-pub proof fn nearer_tops_brown_no_slower(recipe: Recipe, near: Point, far: Point, height: Height) {
+pub proof fn nearer_tops_brown_no_slower(
+  slice: Slice,
+  recipe: Recipe,
+  near: Point,
+  far: Point,
+  heats: (Heat?, Heat?),
+  height: Height,
+) {
   require floor.tile_at(near) is :stone and floor.tile_at(far) is :stone
   require floor.squared_distance_to_fire(near) <= floor.squared_distance_to_fire(far)
-  claim top_gain(recipe, near, height) >= top_gain(recipe, far, height)
+  claim slice.baked(recipe, near, heats.0, height).top
+    >= slice.baked(recipe, far, heats.1, height).top
 
   prove flame_gain(floor.squared_distance_to_fire(near))
     >= flame_gain(floor.squared_distance_to_fire(far))
 }
 
-pub proof fn hotter_stone_browns_no_slower(hot: Heat, cold: Heat) {
+pub proof fn hotter_stone_browns_no_slower(
+  slice: Slice,
+  recipe: Recipe,
+  places: (Point, Point),
+  hot: Heat,
+  cold: Heat,
+) {
   require hot >= cold
-  claim bottom_gain(hot, :on_stone) >= bottom_gain(cold, :on_stone)
+  claim slice.baked(recipe, places.0, hot, :on_stone).bottom
+    >= slice.baked(recipe, places.1, cold, :on_stone).bottom
 }
 
 // A slice after one tick. It's given only its own position and the heat there, so that nothing else
 // in the oven can affect it.
 pub fn Slice.baked(self, recipe: Recipe, position: Point, heat: Heat?, height: Height) -> Slice {
   claim result.top >= @top and result.bottom >= @bottom
+  claim if height is not :on_stone { result.bottom == @bottom }
 
   Slice {
     top: min(@top + top_gain(recipe, position, height), charcoal),
