@@ -13,7 +13,7 @@ const browns = [
   (0.0, Rgb(250, 246, 228)),
   (25.0, Rgb(250, 236, 156)),
   (40.0, Rgb(246, 208, 104)),
-  (55.0, Rgb(226, 158, 52)),
+  (55.0, Rgb(226, 158, 40)),
   (70.0, Rgb(168, 96, 30)),
   (85.0, Rgb(88, 48, 22)),
   (99.0, Rgb(16, 14, 14)),
