@@ -24,8 +24,8 @@ or with NO_COLOR set, each slice is drawn as a digit for its browning.
 Browning runs from 0.0 to 9.9. A pizza earns three stars and $20 if its worst slice is within 0.7 of
 the order on both sides, two and $14 within 1.4, and one and $8 within 2.4. Otherwise it's sent back.
 
-For your first pizza, press Enter, `d`, `W` twice and Space. After 21 seconds press `X`. After 21 more,
-press Space, `S` twice and Enter.
+Press Enter twice to get to the oven. For your first pizza, press Enter, `d`, `W` twice and Space.
+After 21 seconds press `X`. After 21 more, press Space, `S` twice and Enter.
 
 ## What's proved
 These hold for calls that return. It isn't proved that nothing panics.
