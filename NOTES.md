@@ -15,9 +15,11 @@
 4. **The paddle never passes through another pizza,** and no two pizzas overlap.
 5. **One pizza fills at most one order,** and an order that's been filled stays filled.
 6. **A pizza is graded by its worst slice,** top or bottom, against what the customer ordered.
+7. **No pizza goes into the fire or a wall.**
 
 ## Other rules
 - The player steers the blade, and the handle swings by itself to get around what's in front.
+- A pizza on the paddle glances off a curve or a corner, one tile aside for each one ahead.
 - The thin blade may brush beneath the edge of a crust without moving that pizza.
 - Making a pizza draws the empty paddle out at once, and the pizza starts in the middle of the mouth.
 - A pizza on the paddle browns on top only, and doesn't cool the stone.

@@ -2,7 +2,7 @@
 // or cook a pizza that's in play.
 import ./floor { Point }
 import ./paddle { Paddle, counter_row, is_within, passes_clear }
-import ./pizza { Height, Pizza, Recipe, Spin, is_baked_once, is_no_paler }
+import ./pizza { Height, Pizza, Recipe, Spin, is_baked_once, is_beneath, is_no_paler }
 import ./stone { Stone }
 
 pub const capacity = 6
@@ -37,6 +37,15 @@ pub type Oven {
 }
   // No two pizzas overlap, and the paddle is clear of every pizza that its blade isn't under.
   claim nothing_collides(@paddle, @pizzas)
+
+  // No pizza is over the fire or a wall, and nor is the middle of the blade.
+  claim every pizza in @pizzas { has_floor_all_round(pizza.center) }
+  claim floor.tile_at(@paddle.blade) is :stone | :counter
+
+  // A pizza that's been set down is wholly on the stone.
+  claim every i, pizza in @pizzas { @hold?.index == some(i) or is_wholly_on_stone(pizza.center) }
+
+  claim @pizzas.size <= 6
 
   // The held pizza is over the blade, and no other lies in the mouth.
   claim if @hold is some(hold) {
@@ -100,7 +109,21 @@ fn is_collision_free(paddle: Paddle, pizzas: [Pizza]) -> Bool {
   true
 }
 
+spec fn has_floor_all_round(center: Point) -> Bool {
+  every tile: Point {
+    if is_beneath(tile, center) { floor.tile_at(tile) is :stone | :counter }
+  }
+}
+
+spec fn is_wholly_on_stone(center: Point) -> Bool {
+  every tile: Point {
+    if is_beneath(tile, center) { floor.tile_at(tile) is :stone }
+  }
+}
+
 fn is_clear_of_walls(pizza: Pizza) -> Bool {
+  claim result == has_floor_all_round(pizza.center)
+
   every y in -reach..=reach {
     every x in -reach..=reach {
       point = pizza.center.plus(Point(x, y))

@@ -20,6 +20,12 @@ test "the handle has to come through the mouth" {
   expect Paddle { blade: Point(5, 12), grip: 17 }.fits_oven()
 }
 
+test "the handle can lie against either side of the mouth" {
+  fitting =
+    List.filled_by(27, x => x).filter(x => Paddle { blade: Point(x, 8), grip: x }.fits_oven())
+  expect fitting == List.filled_by(13, x => 8 + x)
+}
+
 test "the blade stays out of the fire and the walls, and on the counter" {
   expect straight.fits_oven()
   expect not Paddle { blade: each(Point(3, 8), Point(14, 0), Point(14, 19)), grip: 16 }.fits_oven()

@@ -53,8 +53,17 @@ pub fn Pizza.position_of(self, slice: Size) -> Point {
   @center.plus(slice_offsets[@bearing_of(slice)])
 }
 
-// A pizza's radius is two and three quarter tiles.
-pub fn Pizza.covers(self, point: Point) -> Bool { @center.squared_distance(point) <= 7 }
+// A pizza's radius is two and three quarter tiles, which is eleven quarters.
+pub spec fn is_beneath(tile: Point, center: Point) -> Bool {
+  (x, y) = (center.x - tile.x, center.y - tile.y)
+  4 * 4 * (x * x + y * y) <= 11 * 11
+}
+
+pub fn Pizza.covers(self, point: Point) -> Bool {
+  claim result == is_beneath(point, @center)
+
+  @center.squared_distance(point) <= 7
+}
 
 // Returns whether it has yet to spend a tick on the stone.
 pub fn Pizza.is_dough(self) -> Bool { @slices.all(slice => slice.bottom == 0) }

@@ -79,6 +79,16 @@ test "a pizza glances off the side of another" {
   expect oven.pizzas[1].center == Point(18, 4)
 }
 
+test "a pizza can be pushed up to the fire or the far wall, and no further" {
+  (direction, column) = each((Direction.left, 6), (Direction.right, 23))
+  var oven = oven_with([])
+  _ = oven.load(:funghi)
+  if each(false, true) { oven.lift_or_lower() }
+  slide_by(edit oven, :inward, 10)
+  slide_by(edit oven, direction, 15)
+  expect oven.pizzas[0].center == Point(column, 8)
+}
+
 type Tiles = Int where 1 <= it <= 9
 type Crowding = Int where 0 <= it <= 6
 type Step = slide(Direction, Tiles) | grab | lift | turn(Spin) | load(Recipe) | unload
