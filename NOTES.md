@@ -11,7 +11,8 @@
 1. **Each slice cooks by itself.** Its top browns by how near it is to the flames, and its bottom by
    the heat of the stone beneath it.
 2. **Browning never reverses,** whatever I do with a pizza.
-3. **A pizza leaves a cold patch.** The stone under it loses heat, and no other stone does.
+3. **A pizza leaves a cold patch.** The stone under it loses heat, and no other stone does. Only
+   time warms it again, and nothing that I do.
 4. **The paddle never passes through another pizza,** and no two pizzas overlap.
 5. **One pizza fills at most one order,** and an order that's been filled stays filled.
 6. **A pizza is graded by its worst slice,** top or bottom, against what the customer ordered.

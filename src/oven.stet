@@ -2,7 +2,9 @@
 // or cook a pizza that's in play.
 import ./floor { Point }
 import ./paddle { Paddle, counter_row, is_within, passes_clear }
-import ./pizza { Height, Pizza, Recipe, Spin, is_baked_once, is_beneath, is_no_paler }
+import ./pizza {
+  Height, Pizza, Recipe, Slice, Spin, is_baked_once, is_beneath, is_no_paler, slice_count,
+}
 import ./stone { Stone }
 
 pub const capacity = 6
@@ -67,6 +69,9 @@ pub type Oven {
     }
   }
 
+  // Only time cooks. Nothing that the cook does browns a slice, or changes a cold patch.
+  claim every method except [tick] { @has_not_cooked_since(old self) }
+
   // A pizza that has left never comes back.
   claim every method {
     @next_id >= old @next_id and every pizza in @pizzas {
@@ -77,6 +82,26 @@ pub type Oven {
 // This id was given to a pizza that has since left the oven.
 pub spec fn Oven.is_rid_of(self, id: Int) -> Bool {
   id < @next_id and every pizza in @pizzas { pizza.id != id }
+}
+
+// The stone and every slice are as they were, and any new pizza is raw.
+pub spec fn Oven.has_not_cooked_since(self, before: Oven) -> Bool {
+  @stone == before.stone and every later in @pizzas {
+    (later.id < before.next_id or later.slices == [Slice {}; slice_count])
+      and every earlier in before.pizzas {
+        if later.id == earlier.id { later.slices == earlier.slices }
+      }
+  }
+}
+
+// Pizzas may have moved, but none has come, gone or browned, and the stone is as it was.
+pub spec fn Oven.has_only_moved_since(self, before: Oven) -> Bool {
+  @next_id == before.next_id
+    and @stone == before.stone
+    and @pizzas.size == before.pizzas.size
+    and every i, pizza in @pizzas {
+      pizza.id == before.pizzas[i].id and pizza.slices == before.pizzas[i].slices
+    }
 }
 
 spec fn nothing_collides(paddle: Paddle, pizzas: [Pizza]) -> Bool {
@@ -170,7 +195,7 @@ pub fn Oven.has_room_for(self, to: Paddle) -> Bool {
 pub fn Oven.step_to(edit self, to: Paddle) -> Bool {
   claim (@paddle.grip - old @paddle.grip).abs() <= 1
     and is_within(@paddle.blade, old @paddle.blade, 2)
-  claim @pizzas.size == old @pizzas.size
+  claim @has_only_moved_since(old self)
   claim every i, pizza in old @pizzas { @hold?.index == some(i) or @pizzas[i] == pizza }
 
   if not (to.is_one_step_from(@paddle) and @has_room_for(to)) { return false }

@@ -59,6 +59,27 @@ test "a pizza chills just the tiles beneath it" {
   expect chilled == [".......", "..ooo..", ".ooooo.", ".ooooo.", ".ooooo.", "..ooo..", "......."]
 }
 
+test "a cold patch outlasts its pizza, and the next one's bottom is slower there" {
+  var oven = oven_with_pizza(8), fresh = oven_with_pizza(8)
+  for _ in 0..400 { oven.tick() }
+  chilled = oven.stone
+
+  oven.pick_up_or_set_down()
+  _ = oven.push(10)
+  _ = oven.unload()
+  _ = oven.load(:margherita)
+  _ = oven.push(-10)
+  oven.pick_up_or_set_down()
+  expect oven.stone == chilled
+
+  oven.tick()
+  fresh.tick()
+  for index, usual in fresh.pizzas[0].slices {
+    slice = oven.pizzas[0].slices[index]
+    expect slice.top == usual.top and 0 < slice.bottom < usual.bottom * 60 / 100
+  }
+}
+
 test "a lifted pizza browns on top, and leaves the stone alone" {
   var oven = oven_with_pizza(8)
   oven.lift_or_lower()

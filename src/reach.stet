@@ -11,15 +11,6 @@ pub table Direction | x: Int | y: Int {
   right             | 1      | 0
 }
 
-// They may have moved, but none has come, gone or browned.
-pub spec fn has_same_pizzas(after: Oven, before: Oven) -> Bool {
-  after.next_id == before.next_id
-    and after.pizzas.size == before.pizzas.size
-    and every i, pizza in after.pizzas {
-      pizza.id == before.pizzas[i].id and pizza.slices == before.pizzas[i].slices
-    }
-}
-
 // The grips that the handle can swing to while the blade stays put, nearest first.
 fn reachable_grips(oven: Oven) -> List<Int> {
   var grips: List<Int> = [oven.paddle.grip]
@@ -35,7 +26,7 @@ fn reachable_grips(oven: Oven) -> List<Int> {
 }
 
 fn swing_to(edit oven: Oven, grip: Int) {
-  claim has_same_pizzas(oven, old oven)
+  claim oven.has_only_moved_since(old oven)
 
   while oven.paddle.grip != grip {
     next = Paddle { ..oven.paddle, grip: oven.paddle.grip + (grip - oven.paddle.grip).sign() }
@@ -44,7 +35,7 @@ fn swing_to(edit oven: Oven, grip: Int) {
 }
 
 fn move_blade_by(edit oven: Oven, offset: Point) -> Bool {
-  claim has_same_pizzas(oven, old oven)
+  claim oven.has_only_moved_since(old oven)
 
   blade = oven.paddle.blade.plus(offset)
   for grip in reachable_grips(oven) {
@@ -63,7 +54,7 @@ fn move_blade_by(edit oven: Oven, offset: Point) -> Bool {
 // Moves the blade one tile, and returns false if it's blocked. A pizza that meets a curve or a
 // corner glances off it, so that the player needn't line it up exactly.
 pub fn slide(edit oven: Oven, direction: Direction) -> Bool {
-  claim has_same_pizzas(oven, old oven)
+  claim oven.has_only_moved_since(old oven)
 
   ahead = Point(direction.x, direction.y)
   if move_blade_by(edit oven, ahead) { return true }
