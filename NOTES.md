@@ -9,7 +9,7 @@
 
 ## Rules that must always hold
 1. **Each slice cooks by itself.** Its top browns by how near it is to the flames, and its bottom by
-   the heat of the stone beneath it.
+   the heat of the stone beneath it, however many pizzas are in the oven.
 2. **Browning never reverses,** whatever I do with a pizza.
 3. **A pizza leaves a cold patch.** The stone under it loses heat, and no other stone does. Only
    time warms it again, and nothing that I do.

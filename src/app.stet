@@ -20,6 +20,11 @@ pub type App {
   next_seed: Int,
   last_notice: Notice? = none,
 }
+  // Within a night, nothing that the player asks for moves the clock, browns a slice or changes a
+  // cold patch.
+  claim every method except [tick, open, open_for] {
+    @night.now == old @night.now and @night.oven.has_not_cooked_since(old @night.oven)
+  }
 
 pub fn App.new(seed: Int) -> App { App { night: Night([]), next_seed: seed } }
 
@@ -61,6 +66,8 @@ fn App.tell(edit self, text: Str) {
 }
 
 pub fn App.tick(edit self) {
+  claim @night.now == old @night.now + 1 and @night.oven.has_cooked_once_since(old @night.oven)
+
   @night.tick()
   if @night.is_over() { @screen = :takings }
 }

@@ -84,6 +84,8 @@ fn Night.take_next_order(edit self) {
 }
 
 pub fn Night.tick(edit self) {
+  claim @now == old @now + 1 and @oven.has_cooked_once_since(old @oven)
+
   @now += 1
   @oven.tick()
   for edit visit in @visits {

@@ -1,5 +1,5 @@
 import ./crowd { Crowd }
-import ./helpers { guests_for, night_of }
+import ./helpers { guests_for, night_of, set_down_at, two_rows }
 import ./order { Doneness, Order, Side }
 
 test "a pizza that's served can't be served again, nor its ticket filled again" {
@@ -39,6 +39,28 @@ fn takings(turns_at_half_time: Int) -> Int {
 test "turning a pizza pays" {
   expect takings(turns_at_half_time: 4) == 20
   expect takings(turns_at_half_time: 0) == 8
+}
+
+test "each pizza in a crowded oven cooks just as it would alone" {
+  recipes = [Recipe.margherita, :pepperoni, :funghi, :funghi, :margherita, :pepperoni]
+  spots = two_rows[..each(2..=6)]
+  var crowded = night_of(recipes)
+  for index, spot in spots {
+    crowded.make(index + 1)
+    set_down_at(edit crowded, spot)
+  }
+
+  for _ in 0..30 { crowded.tick() }
+
+  for index, spot in spots {
+    var alone = night_of(recipes)
+    alone.make(index + 1)
+    set_down_at(edit alone, spot)
+    for _ in 0..30 { alone.tick() }
+    expect crowded.oven.pizzas[index].slices == alone.oven.pizzas[0].slices
+    expect crowded.oven.stone.heat_at(spot) == alone.oven.stone.heat_at(spot)
+    expect alone.oven.pizzas[0].slices.all(slice => slice.top > 0 and slice.bottom > 0)
+  }
 }
 
 test "a guest walks out when their patience ends" {

@@ -168,6 +168,9 @@ pub fn Oven.touched(self) -> Size? { @pizzas.find_where(pizza => @paddle.is_unde
 pub fn Oven.held(self) -> Pizza? { @pizzas[(try @hold).index] }
 
 pub fn height_of(index: Size, hold: Hold?) -> Height {
+  claim (result is :on_stone) == (hold?.index != some(index))
+  claim (result is :in_dome) == (hold == Hold { index, is_lifted: true })
+
   if hold is some(held) and held.index == index {
     return if held.is_lifted { :in_dome } else { :on_paddle }
   }
@@ -257,22 +260,31 @@ pub fn Oven.unload(edit self) -> Pizza {
 }
 
 fn is_rested_on(point: Point, pizzas: [Pizza], hold: Hold?) -> Bool {
+  claim result == any i in 0..pizzas.size {
+    hold?.index != some(i) and is_beneath(point, pizzas[i].center)
+  }
+
   any i in 0..pizzas.size { height_of(i, hold) is :on_stone and pizzas[i].covers(point) }
 }
 
-// Cooks for one tick.
-pub fn Oven.tick(edit self) {
-  claim @pizzas.size == old @pizzas.size
-  claim every i, pizza in old @pizzas {
-    is_baked_once(@pizzas[i], pizza, old @stone, height_of(i, @hold))
-  }
-
-  // The stone under a resting pizza loses heat, and no other stone does.
-  claim every point: Point {
-    if (old @stone).heat_at(point) is some(before) and @stone.heat_at(point) is some(after) {
-      (after < before) == (is_rested_on(point, @pizzas, @hold) and before > stone.coldest)
+// Every pizza has baked for one tick where it was. The stone under a resting pizza has lost heat,
+// and no other stone has.
+pub spec fn Oven.has_cooked_once_since(self, before: Oven) -> Bool {
+  @paddle == before.paddle
+    and @hold == before.hold
+    and @pizzas.size == before.pizzas.size
+    and every i, pizza in before.pizzas {
+      is_baked_once(@pizzas[i], pizza, before.stone, height_of(i, @hold))
     }
-  }
+    and every tile: Point {
+      if before.stone.heat_at(tile) is some(was) and @stone.heat_at(tile) is some(now) {
+        (now < was) == (is_rested_on(tile, @pizzas, @hold) and was > stone.coldest)
+      }
+    }
+}
+
+pub fn Oven.tick(edit self) {
+  claim @has_cooked_once_since(old self)
 
   for index in 0..@pizzas.size { @pizzas[index].bake(@stone, height_of(index, @hold)) }
   @stone.tick(point => is_rested_on(point, @pizzas, @hold))

@@ -1,3 +1,4 @@
+import ./helpers { two_rows }
 import ./oven { capacity }
 import ./pizza { Pizza, Recipe, Spin }
 
@@ -25,15 +26,6 @@ fn oven_with(spots: [Point]) -> Oven {
   if oven.pizzas.map(pizza => pizza.center) != spots { panic("a spot couldn't be reached") }
   oven
 }
-
-const two_rows = [
-  Point(8, 4),
-  Point(14, 4),
-  Point(20, 4),
-  Point(8, 11),
-  Point(20, 11),
-  Point(14, 12),
-]
 
 test "six pizzas fit, and a seventh is refused" {
   var oven = oven_with(two_rows)
