@@ -65,6 +65,13 @@ pub fn Pizza.covers(self, point: Point) -> Bool {
   @center.squared_distance(point) <= 7
 }
 
+pub proof fn each_slice_has_its_own_tile_beneath_the_pizza(pizza: Pizza, slice: Size, other: Size) {
+  require slice < slice_count, other < slice_count
+  claim is_beneath(pizza.position_of(slice), pizza.center)
+  claim (pizza.position_of(slice) == pizza.position_of(other)) == (slice == other)
+  claim pizza.slice_at(pizza.bearing_of(slice)) == slice
+}
+
 // Returns whether it has yet to spend a tick on the stone.
 pub fn Pizza.is_dough(self) -> Bool { @slices.all(slice => slice.bottom == 0) }
 
@@ -127,11 +134,33 @@ pub proof fn hotter_stone_browns_no_slower(
     >= slice.baked(recipe, places.1, cold, :on_stone).bottom
 }
 
+pub proof fn pepperoni_browns_fastest_and_funghi_slowest(
+  slice: Slice,
+  position: Point,
+  heat: Heat?,
+  height: Height,
+) {
+  require floor.tile_at(position) is :stone
+
+  spec pepperoni = slice.baked(:pepperoni, position, heat, height)
+  spec margherita = slice.baked(:margherita, position, heat, height)
+  spec funghi = slice.baked(:funghi, position, heat, height)
+  claim pepperoni.top > margherita.top or pepperoni.top == charcoal
+  claim margherita.top > funghi.top or margherita.top == charcoal
+  claim pepperoni.bottom == margherita.bottom and margherita.bottom == funghi.bottom
+}
+
 // A slice after one tick. It's given only its own position and the heat there, so that nothing else
 // in the oven can affect it.
 pub fn Slice.baked(self, recipe: Recipe, position: Point, heat: Heat?, height: Height) -> Slice {
   claim result.top >= @top and result.bottom >= @bottom
   claim if height is not :on_stone { result.bottom == @bottom }
+
+  // Until it's charcoal, a top browns anywhere in the oven, and a bottom on the coldest stone.
+  claim (result.top > @top) == (floor.tile_at(position) is :stone and @top < charcoal)
+  claim if height is :on_stone and heat is some(beneath) and beneath >= stone.coldest {
+    result.bottom > @bottom or @bottom == charcoal
+  }
 
   Slice {
     top: min(@top + top_gain(recipe, position, height), charcoal),

@@ -52,6 +52,14 @@ test "mushrooms brown slowly" {
   expect after(Pizza { ..raw(13), recipe: :funghi }, 1).slices[0].top == 119
 }
 
+test "pepperoni browns quickly" {
+  expect after(Pizza { ..raw(13), recipe: :pepperoni }, 1).slices[0].top == 171
+}
+
+test "tops brown more slowly toward the back and the mouth, away from the tallest flames" {
+  expect [3, 7, 11, 12].map(row => after(raw(10, row), 1).slices[6].top) == [296, 369, 369, 363]
+}
+
 test "half way through the mouth, only the slices inside cook" {
   pizza = after(raw(14, floor.mouth_row), 10, :on_paddle)
   expect pizza.slices.map(slice => slice.top > 0)
