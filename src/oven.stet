@@ -268,7 +268,7 @@ fn is_rested_on(point: Point, pizzas: [Pizza], hold: Hold?) -> Bool {
 }
 
 // Every pizza has baked for one tick where it was. The stone under a resting pizza has lost heat,
-// and no other stone has.
+// and the rest has recovered a little.
 pub spec fn Oven.has_cooked_once_since(self, before: Oven) -> Bool {
   @paddle == before.paddle
     and @hold == before.hold
@@ -278,7 +278,7 @@ pub spec fn Oven.has_cooked_once_since(self, before: Oven) -> Bool {
     }
     and every tile: Point {
       if before.stone.heat_at(tile) is some(was) and @stone.heat_at(tile) is some(now) {
-        (now < was) == (is_rested_on(tile, @pizzas, @hold) and was > stone.coldest)
+        stone.is_next_heat(now, was, tile, is_rested_on(tile, @pizzas, @hold))
       }
     }
 }

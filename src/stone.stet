@@ -12,6 +12,7 @@ const cooling_ticks = 500
 const warming_ticks = 300
 
 pub type Stone { heat: [Heat; floor.columns * floor.rows] }
+  claim every heat in @heat { heat >= 200_00 }
 
 // The heat of a tile that no pizza has been on for a long while.
 pub fn full_heat(point: Point) -> Heat {
@@ -21,13 +22,15 @@ pub fn full_heat(point: Point) -> Heat {
 fn point_of(index: Int) -> Point { Point(index % floor.columns, index / floor.columns) }
 
 pub fn Stone.new() -> Stone {
-  var stone = Stone { heat: [0; floor.columns * floor.rows] }
+  var stone = Stone { heat: [coldest; floor.columns * floor.rows] }
   for index in 0..stone.heat.size { stone.heat[index] = full_heat(point_of(index)) }
   stone
 }
 
 // Returns none where the floor isn't stone.
 pub fn Stone.heat_at(self, point: Point) -> Heat? {
+  claim (result is not none) == (floor.tile_at(point) is :stone)
+
   if floor.tile_at(point) is :stone { @heat[point.y * floor.columns + point.x] } else { none }
 }
 
@@ -44,11 +47,21 @@ fn next_heat(heat: Heat, full: Heat, is_covered: Bool) -> Heat {
   heat
 }
 
+// What one tick does to a tile. A bare one recovers, but by a degree at most, so that a cold patch
+// lasts.
+pub spec fn is_next_heat(now: Int, was: Int, tile: Point, is_covered: Bool) -> Bool {
+  if is_covered {
+    return coldest <= now <= was and (now < was) == (was > coldest)
+  }
+
+  if was < full_heat(tile) { was < now <= min(was + 1_00, full_heat(tile)) } else { now == was }
+}
+
 // The covered tiles give up heat, and the fire warms the others.
 pub fn Stone.tick(edit self, is_covered: fn(Point) -> Bool) {
   claim every point: Point {
     if (old self).heat_at(point) is some(before) and @heat_at(point) is some(after) {
-      (after < before) == (is_covered(point) and before > coldest)
+      is_next_heat(after, before, point, is_covered(point))
     }
   }
 
