@@ -66,7 +66,7 @@ pub fn Pizza.covers(self, point: Point) -> Bool {
 }
 
 pub proof fn each_slice_has_its_own_tile_beneath_the_pizza(pizza: Pizza, slice: Size, other: Size) {
-  require slice < slice_count, other < slice_count
+  require floor.is_open(pizza.center), slice < slice_count, other < slice_count
   claim is_beneath(pizza.position_of(slice), pizza.center)
   claim (pizza.position_of(slice) == pizza.position_of(other)) == (slice == other)
   claim pizza.slice_at(pizza.bearing_of(slice)) == slice
