@@ -17,6 +17,8 @@
 5. **One pizza fills at most one order,** and an order that's been filled stays filled.
 6. **A pizza is graded by its worst slice,** top or bottom, against what the customer ordered.
 7. **No pizza goes into the fire or a wall.**
+8. **The till holds what each pizza served has earned,** at README.md's prices, and the night's
+   stars add up in the same way.
 
 ## Other rules
 - The player steers the blade, and the handle swings by itself to get around what's in front.

@@ -136,10 +136,22 @@ pub fn Night.is_over(self) -> Bool {
   @visits.all(visit => visit.status is :served(_) | :walked_out)
 }
 
+spec fn Visit.dollars_due(self) -> Int {
+  if @status is :served(pizza) { @guest.order.dollars_due(pizza) } else { 0 }
+}
+
+spec fn Visit.stars_due(self) -> Int {
+  if @status is :served(pizza) { @guest.order.stars_due(pizza) } else { 0 }
+}
+
 pub fn Night.dollars(self) -> Int {
-  @visits.filter_map(visit => visit.grade()).sum(grade => grade.dollars)
+  claim result == @visits.sum(visit => visit.dollars_due())
+
+  @visits.sum(visit => visit.grade()?.dollars else 0)
 }
 
 pub fn Night.stars(self) -> Int {
-  @visits.filter_map(visit => visit.grade()).sum(grade => grade.stars)
+  claim result == @visits.sum(visit => visit.stars_due())
+
+  @visits.sum(visit => visit.grade()?.stars else 0)
 }

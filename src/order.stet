@@ -70,7 +70,24 @@ spec fn stars_for(order: Order, slice: Slice) -> Int {
   if top > 7 or bottom > 7 { 2 } else { 3 }
 }
 
+// The most stars that every slice deserves.
+pub spec fn Order.stars_due(self, pizza: Pizza) -> Int {
+  if every slice in pizza.slices { stars_for(self, slice) >= 3 } { return 3 }
+  if every slice in pizza.slices { stars_for(self, slice) >= 2 } { return 2 }
+  if every slice in pizza.slices { stars_for(self, slice) >= 1 } { 1 } else { 0 }
+}
+
+pub spec fn Order.dollars_due(self, pizza: Pizza) -> Int {
+  match @stars_due(pizza) {
+    3 => 20
+    2 => 14
+    1 => 8
+    else => 0
+  }
+}
+
 pub fn Order.judge(self, pizza: Pizza) -> Verdict {
+  claim result.grade.stars == @stars_due(pizza) and result.grade.dollars == @dollars_due(pizza)
   claim result.worst_slice < slice_count
   claim result.grade.stars == stars_for(self, pizza.slices[result.worst_slice])
   claim every slice in pizza.slices { result.grade.stars <= stars_for(self, slice) }

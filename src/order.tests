@@ -34,3 +34,12 @@ test "each grade ends at the same distance on either side" {
 
   expect stars == [3, 2, 2, 1, 1, 0]
 }
+
+test "of two slices with the same stars, the one that's further off is the worst" {
+  var pizza = all_as_ordered()
+  pizza.slices[1].top = 64_000
+  pizza.slices[5].bottom = 28_000
+  expect rosa.judge(pizza) == Verdict { grade: :good, worst_slice: 5 }
+}
+
+expect Doneness.all.map(doneness => doneness.shade) == [40, 55, 70]
