@@ -19,6 +19,8 @@
 7. **No pizza goes into the fire or a wall.**
 8. **The till holds what each pizza served has earned,** at README.md's prices, and the night's
    stars add up in the same way.
+9. **Each pizza served is shown slice by slice,** top and bottom, against the order of the guest who
+   got it.
 
 ## Other rules
 - The player steers the blade, and the handle swings by itself to get around what's in front.

@@ -26,6 +26,16 @@ pub type App {
     @night.now == old @night.now and @night.oven.has_not_cooked_since(old @night.oven)
   }
 
+  // As soon as a guest is served, the screen has their pizza and their order. It's never raw dough.
+  claim every method except [open, open_for] {
+    @night.visits.size == old @night.visits.size and every i, visit in @night.visits {
+      if visit.status is :served(pizza) and visit != (old @night.visits)[i] {
+        @screen == :served(visit.guest.order, pizza)
+          and any slice in pizza.slices { slice.bottom > 0 }
+      }
+    }
+  }
+
 pub fn App.new(seed: Int) -> App { App { night: Night([]), next_seed: seed } }
 
 // Moves the menu's choice by this many places, as far as either end.

@@ -1,5 +1,6 @@
 // One night's service: the guests, their tickets, and the oven that feeds them.
 import ./crowd { Guest }
+import ./floor
 import ./order { Grade }
 import ./oven { Oven, Refusal }
 import ./pizza { Pizza, Recipe, Spin }
@@ -44,6 +45,16 @@ pub type Night {
   claim every method {
     @visits.size == old @visits.size and every i, visit in old @visits {
       if visit.status is :served(_) { @visits[i] == visit }
+    }
+  }
+
+  // No guest or order ever changes, and nothing but serving fills an order.
+  claim every method {
+    every i, visit in old @visits { @visits.get(i)?.guest == visit.guest }
+  }
+  claim every method except [serve] {
+    every i, visit in @visits {
+      if visit.status is :served(_) { (old @visits).get(i) == visit }
     }
   }
 
@@ -115,6 +126,11 @@ pub fn Night.make(edit self, number: TicketNumber) {
 
 // Gives the pizza on the paddle to any ticket for its recipe. Returns the index of that visit.
 pub fn Night.serve(edit self, number: TicketNumber) -> Size {
+  claim succeeds
+    == old (@oven.held() is some(pizza)
+      and pizza.center.y >= floor.mouth_row
+      and @find_ticket(number) is some(index)
+      and @visits[index].guest.order.recipe == pizza.recipe)
   claim if fails { self == old self }
   claim if succeeds {
     (old @visits)[result].status is :waiting(ticket)
@@ -122,6 +138,10 @@ pub fn Night.serve(edit self, number: TicketNumber) -> Size {
       and @visits[result].status is :served(pizza)
       and (old @oven).held() == some(pizza)
       and pizza.recipe == @visits[result].guest.order.recipe
+  }
+
+  claim if succeeds {
+    every i, visit in old @visits { i == result or @visits[i] == visit }
   }
 
   index = @find_ticket(number) else fail TicketError.no_such_ticket

@@ -1,6 +1,8 @@
 // A Session runs the view with no terminal.
+import ./crowd { Guest }
 import ./floor { Point }
 import ./helpers { guests_for }
+import ./order { Order }
 import ./oven { height_of }
 
 type Game { app: App, session: ui.Session }
@@ -120,6 +122,52 @@ test "a pizza that's served is shown, and the oven waits until it's been read" {
 
   game.press("\r")
   expect game.screen().contains("★ 3   $20")
+}
+
+fn guest_for(order: Order) -> Guest { Guest { order, patience: 6000, gap: 1 } }
+
+// Lets the oven cook without drawing every tick.
+fn Game.skip(edit self, seconds: Int) {
+  for _ in 0..seconds * 10 { @app.tick() }
+}
+
+test "guests who are served out of turn each get their own card, and the till adds up" {
+  var app = App(0)
+  app.open_for([
+    guest_for(Order { customer: "Ada", recipe: :margherita, top: :light, bottom: :golden }),
+    guest_for(Order { customer: "Bea", recipe: :margherita, top: :golden, bottom: :golden }),
+    guest_for(Order { customer: "Carlo", recipe: :funghi, top: :golden, bottom: :golden }),
+    guest_for(Order { customer: "Dev", recipe: :funghi, top: :charred, bottom: :light }),
+  ])
+  app.resume()
+  var game = Game(app)
+  game.skip(1)
+
+  for (ticket, heading, verdict, ordered, score) in [
+    ("2", "Bea's Margherita", "★★★  Perfetto!  $20", "golden 5.5", "★ 3   $20"),
+    ("3", "Carlo's Funghi", "★★☆  Good  $14", "golden 5.5", "★ 5   $34"),
+    ("1", "Ada's Margherita", "★☆☆  Passable  $8", "light 4.0", "★ 6   $42"),
+    ("4", "Dev's Funghi", "☆☆☆  Sent back  $0", "charred 7.0", "★ 6   $42"),
+  ] {
+    game.press("{ticket}dWW ")
+    game.skip(21)
+    game.press("X")
+    game.skip(21)
+    game.press(" SS{ticket}")
+    lines = game.screen().lines().map(line => "{line.trim()}")
+    expect lines[0] == heading and lines[1] == verdict
+    expect lines[4].starts_with("TOP served        ordered {ordered}")
+
+    game.press("\r")
+    if ticket != "4" { expect game.screen().contains(score) }
+    game.skip(90)  // The cold patch recovers.
+  }
+
+  takings = game.screen()
+  expect takings.contains("$42 in the till, and 6 of 12 stars")
+  expect takings.contains("The rent is paid, just.")
+  expect takings.contains("Ada    Margherita  ★☆☆  $8          Carlo  Funghi      ★★☆  $14")
+  expect takings.contains("Bea    Margherita  ★★★  $20         Dev    Funghi      ☆☆☆  $0")
 }
 
 test "the menu opens the chosen night, by way of the help page" {
