@@ -57,3 +57,12 @@ pub fn pixel(pizza: Pizza, side: Side, x: F64, y: F64) -> Pixel? {
   if distance < sauce_radius { return baked }
   Pixel { ..baked, color: baked.color.mix(sauce, 0.55 * freshness) }
 }
+
+test "a darker shade is always drawn darker" {
+  brightness = List.filled_by(100, shade => {
+    color = shade_color(shade)
+    Int(color.red) + color.green + color.blue
+  })
+
+  expect every shade in 1..100 { brightness[shade] < brightness[shade - 1] }
+}
