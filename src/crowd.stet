@@ -50,4 +50,15 @@ test "a seed repeats its night, in which no two guests share a name" (crowd: Cro
   expect Set.of(guests.map(guest => guest.order.customer)).size == crowd.guests
 }
 
+test "a night's first order is a golden margherita" (crowd: Crowd, seed: Int) {
+  expect crowd.invite(seed)[0].order
+    is Order { recipe: :margherita, top: :golden, bottom: :golden, .. }
+}
+
+test "guests ask for every recipe, with every top and every bottom" {
+  guests = List.filled_by(20, seed => Crowd.slammed.invite(seed)).join([])
+  expect Set.of(guests.map(guest => (guest.order.recipe, guest.order.top, guest.order.bottom))).size
+    == 27
+}
+
 expect Crowd.busy.invite(1) != Crowd.busy.invite(2)

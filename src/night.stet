@@ -41,6 +41,13 @@ pub type Night {
     if served_id(visit) is some(id) { @oven.is_rid_of(id) }
   }
 
+  // No two waiting guests have the same ticket number, so six wait at most.
+  claim every j in 0..@visits.size {
+    every i in 0..j {
+      ticket_number(@visits[i]) is none or ticket_number(@visits[i]) != ticket_number(@visits[j])
+    }
+  }
+
   // An order that's been filled stays filled, by the same pizza.
   claim every method {
     @visits.size == old @visits.size and every i, visit in old @visits {
@@ -63,6 +70,10 @@ pub type Night {
 
 spec fn served_id(visit: Visit) -> Int? {
   if visit.status is :served(pizza) { some(pizza.id) } else { none }
+}
+
+spec fn ticket_number(visit: Visit) -> Int? {
+  if visit.status is :waiting(ticket) { some(ticket.number) } else { none }
 }
 
 pub fn Night.new(guests: [Guest]) -> Night {
@@ -94,8 +105,24 @@ fn Night.take_next_order(edit self) {
   @next_arrival = @now + @visits[index].guest.gap
 }
 
+// A guest's patience starts with their ticket. They walk out just when it ends, and don't come
+// back.
+spec fn may_follow(status: Status, before: Visit, now: Int) -> Bool {
+  match before.status {
+    :expected => status is :expected
+      or (status is :waiting(ticket) and ticket.deadline == now + before.guest.patience)
+    :waiting(ticket) => if now < ticket.deadline {
+      status == before.status
+    } else {
+      status is :walked_out
+    }
+    :served(_) | :walked_out => status == before.status
+  }
+}
+
 pub fn Night.tick(edit self) {
   claim @now == old @now + 1 and @oven.has_cooked_once_since(old @oven)
+  claim every i, visit in old @visits { may_follow(@visits[i].status, visit, @now) }
 
   @now += 1
   @oven.tick()
@@ -119,6 +146,13 @@ pub fn Night.work(edit self, move: Move) {
 
 // Puts a raw pizza for this ticket on the paddle.
 pub fn Night.make(edit self, number: TicketNumber) {
+  claim succeeds
+    == old (@find_ticket(number) is not none and @oven.hold is none and @oven.pizzas.size < 6)
+  claim if fails { self == old self }
+  claim if succeeds and (old self).find_ticket(number) is some(index) {
+    @oven.held()?.recipe == @visits[index].guest.order.recipe
+  }
+
   index = @find_ticket(number) else fail TicketError.no_such_ticket
   id = @oven.load(@visits[index].guest.order.recipe)
   if edit @visits[index].status is :waiting(ticket) { ticket.made = id }

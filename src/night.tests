@@ -94,6 +94,15 @@ test "the next guest comes at once if nobody is waiting" {
   expect night.find_ticket(1) == 1
 }
 
+test "while somebody is waiting, the next guest comes after their gap" {
+  var night = Night.new(guests_for([:funghi, :funghi]).map(guest => Guest { ..guest, gap: 50 }))
+  for _ in 0..49 { night.tick() }
+  expect night.visits[1].status is :expected
+
+  night.tick()
+  expect night.find_ticket(2) == 1
+}
+
 test "orders pile up to a full rail, and a night ends even if nobody cooks" {
   var night = Night.new(each(Crowd.busy, Crowd.slammed).invite(1)), most_waiting = 0
   while not night.is_over() {

@@ -26,3 +26,12 @@ test "a ticket whose pizza was binned needs another" {
   night.work(:bin)
   expect pairs(night) == [(1, none)] and slip_for(night, 0) is none
 }
+
+test "a pizza whose guest is gone is a spare, and the oldest ticket for its recipe adopts it" {
+  var night = night_of([:funghi, :pepperoni, :pepperoni, :pepperoni, :pepperoni, :funghi, :funghi])
+  night.make(1)
+  while night.visits[0].status is not :walked_out { night.tick() }
+
+  // The newest guest has taken over number 1.
+  expect pairs(night) == [(2, none), (3, none), (4, none), (5, none), (6, some(0)), (1, none)]
+}
