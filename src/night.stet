@@ -97,6 +97,11 @@ fn Night.free_number(self) -> TicketNumber? {
 
 // The next guest comes early if nobody is waiting, and late if every ticket is in use.
 fn Night.take_next_order(edit self) {
+  claim every i, visit in old @visits {
+    @visits[i] == visit
+      or (visit.status is :expected and may_follow(@visits[i].status, visit, @now))
+  }
+
   if @now < @next_arrival and @visits.any(visit => visit.status is :waiting(_)) { return }
   index = @visits.find_where(visit => visit.status is :expected) else return
   number = @free_number() else return
