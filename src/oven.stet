@@ -1,7 +1,7 @@
 // The pizzas in the oven, the stone under them and the paddle among them. Only this module can move
 // or cook a pizza that's in play.
 import ./floor { Point }
-import ./paddle { Paddle, counter_row, is_within, passes_clear }
+import ./paddle { Paddle, counter_row, is_one_step, is_within, passes_clear }
 import ./pizza {
   Height, Pizza, Recipe, Slice, Spin, is_baked_once, is_beneath, is_no_paler, slice_count,
 }
@@ -59,6 +59,9 @@ pub type Oven {
   claim every j, pizza in @pizzas {
     pizza.id < @next_id and every i in 0..j { @pizzas[i].id < pizza.id }
   }
+
+  // The paddle never jumps, except when it's drawn out for a new pizza.
+  claim every method except [load] { is_one_step(old @paddle, @paddle) }
 
   // Browning never reverses.
   claim every method {

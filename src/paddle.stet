@@ -59,6 +59,12 @@ pub spec fn is_within(a: Point, b: Point, tiles: Int) -> Bool {
   (a.x - b.x) * (a.x - b.x) + (a.y - b.y) * (a.y - b.y) < tiles * tiles
 }
 
+pub spec fn is_one_step(from: Paddle, to: Paddle) -> Bool {
+  (to.blade.x - from.blade.x).abs() <= 1
+    and (to.blade.y - from.blade.y).abs() <= 1
+    and (to.grip - from.grip).abs() <= 1
+}
+
 // The nearest point of the handle is the hand, the blade, or the foot of a perpendicular.
 pub spec fn passes_clear(paddle: Paddle, center: Point) -> Bool {
   (hx, hy) = (paddle.blade.x - paddle.grip, paddle.blade.y - grip_row)
@@ -66,6 +72,13 @@ pub spec fn passes_clear(paddle: Paddle, center: Point) -> Bool {
   if hx * cx + hy * cy <= 0 { return cx * cx + cy * cy >= 9 }
   if hx * cx + hy * cy >= hx * hx + hy * hy { return not is_within(paddle.blade, center, 3) }
   (hx * cy - hy * cx) * (hx * cy - hy * cx) >= 9 * (hx * hx + hy * hy)
+}
+
+// From the center to the point that's `part / whole` of the way along the handle, times `whole`.
+spec fn handle_point(paddle: Paddle, center: Point, part: Int, whole: Int) -> (Int, Int) {
+  x = (paddle.blade.x - paddle.grip) * part - (center.x - paddle.grip) * whole
+  y = (paddle.blade.y - grip_row) * part - (center.y - grip_row) * whole
+  (x, y)
 }
 
 // That formula means what it should: the point that's any fraction `part / whole` of the way along
@@ -78,9 +91,8 @@ pub proof fn no_point_of_a_clear_handle_touches(
 ) {
   require passes_clear(paddle, center), 0 <= part <= whole, whole > 0
 
-  spec x = (paddle.blade.x - paddle.grip) * part - (center.x - paddle.grip) * whole
-  spec y = (paddle.blade.y - grip_row) * part - (center.y - grip_row) * whole
-  claim x * x + y * y >= 9 * whole * whole
+  spec point = handle_point(paddle, center, part, whole)
+  claim point.0 * point.0 + point.1 * point.1 >= 9 * whole * whole
 
   (hx, hy) = (paddle.blade.x - paddle.grip, paddle.blade.y - grip_row)
   (cx, cy) = (center.x - paddle.grip, center.y - grip_row)
@@ -99,4 +111,55 @@ proof fn parabola_stays_above_nine(a: Int, b: Int, c: Int, part: Int, whole: Int
     prove (a * part - b * whole) * (a * part - b * whole) >= 0
     prove (a * c - b * b - 9 * a) * whole * whole >= 0
   }
+}
+
+// Nor does the handle clip a pizza on its way from one clear place to the next. At any fraction
+// `time / span` of a step, each of its points is more than a pizza's radius from the center.
+pub proof fn no_step_sweeps_the_handle_over_a_pizza(
+  from: Paddle,
+  to: Paddle,
+  center: Point,
+  part: Int,
+  whole: Int,
+  time: Int,
+  span: Int,
+) {
+  require passes_clear(from, center), passes_clear(to, center), is_one_step(from, to)
+  require 0 <= part <= whole, whole > 0, 0 <= time <= span, span > 0
+
+  spec start = handle_point(from, center, part, whole)
+  spec end = handle_point(to, center, part, whole)
+  spec x = start.0 * (span - time) + end.0 * time
+  spec y = start.1 * (span - time) + end.1 * time
+  claim 4 * 4 * (x * x + y * y) > 11 * 11 * (whole * whole) * (span * span)
+
+  no_point_of_a_clear_handle_touches(from, center, part, whole)
+  no_point_of_a_clear_handle_touches(to, center, part, whole)
+
+  // Since the ends move a tile at most each way, so does every point between them.
+  (dx, dy) = (end.0 - start.0, end.1 - start.1)
+  prove dx == (to.blade.x - from.blade.x) * part + (to.grip - from.grip) * (whole - part)
+  prove dy == (to.blade.y - from.blade.y) * part
+  prove -whole <= dx <= whole and -whole <= dy <= whole
+  prove dx * dx <= whole * whole and dy * dy <= whole * whole
+
+  // Stewart's theorem gives the distance to a point between two others.
+  (a, b, step) =
+    (start.0 * start.0 + start.1 * start.1, end.0 * end.0 + end.1 * end.1, dx * dx + dy * dy)
+  prove x * x + y * y == span * (span - time) * a + span * time * b - time * (span - time) * step
+  a_short_chord_stays_far_out(a, b, step, whole * whole, time, span)
+}
+
+// All but the times are squared lengths, and `tile` is that of one tile.
+proof fn a_short_chord_stays_far_out(a: Int, b: Int, step: Int, tile: Int, time: Int, span: Int) {
+  require tile > 0, a >= 9 * tile, b >= 9 * tile, step <= 2 * tile, 0 <= time <= span, span > 0
+  claim 16 * (span * (span - time) * a + span * time * b - time * (span - time) * step)
+    > 121 * tile * (span * span)
+
+  // The chord is nearest at half time, where it has lost half a square tile at most.
+  prove span * (span - time) * (a - 9 * tile) >= 0
+  prove span * time * (b - 9 * tile) >= 0
+  prove time * (span - time) * (2 * tile - step) >= 0
+  prove (span - 2 * time) * (span - 2 * time) * tile >= 0
+  prove tile * (span * span) > 0
 }
