@@ -203,6 +203,13 @@ pub fn Oven.step_to(edit self, to: Paddle) -> Bool {
     and is_within(@paddle.blade, old @paddle.blade, 2)
   claim @has_only_moved_since(old self)
   claim every i, pizza in old @pizzas { @hold?.index == some(i) or @pizzas[i] == pizza }
+  claim @hold == old @hold
+    and if @hold is some(hold) {
+      (was, now) = ((old @pizzas)[hold.index], @pizzas[hold.index])
+      now == Pizza { ..was, center: now.center }
+        and now.center.x - was.center.x == @paddle.blade.x - old @paddle.blade.x
+        and now.center.y - was.center.y == @paddle.blade.y - old @paddle.blade.y
+    }
 
   if not (to.is_one_step_from(@paddle) and @has_room_for(to)) { return false }
   @pizzas = @pizzas_after(to)
@@ -211,6 +218,8 @@ pub fn Oven.step_to(edit self, to: Paddle) -> Bool {
 }
 
 pub fn Oven.pick_up_or_set_down(edit self) {
+  claim @pizzas == old @pizzas
+
   if @held() is some(pizza) {
     if pizza.center.y > last_baking_row { fail Refusal.off_the_stone }
     @hold = none
@@ -221,17 +230,28 @@ pub fn Oven.pick_up_or_set_down(edit self) {
 
 // Lifting picks the pizza up if need be, and lowering leaves it on the paddle.
 pub fn Oven.lift_or_lower(edit self) {
+  claim @pizzas == old @pizzas
+
   hold = @hold else Hold { index: @touched() else fail Refusal.nothing_under }
   @hold = Hold { ..hold, is_lifted: not hold.is_lifted }
 }
 
 pub fn Oven.turn(edit self, spin: Spin) {
+  claim @hold == old @hold and @pizzas.size == old @pizzas.size
+  claim every i, pizza in old @pizzas {
+    @pizzas[i] == Pizza { ..pizza, facing: @pizzas[i].facing }
+      and (@pizzas[i] == pizza or is_within(@paddle.blade, pizza.center, 3))
+  }
+
   index = @touched() else fail Refusal.nothing_under
   @pizzas[index].turn(spin)
 }
 
 // Draws the empty paddle out along its handle, and puts a raw pizza on it. Returns the pizza's id.
 pub fn Oven.load(edit self, recipe: Recipe) -> Size {
+  claim if succeeds { @held() is some(pizza) and @pizzas == old @pizzas + [pizza] }
+  claim if fails { self == old self }
+
   if @hold is not none { fail Refusal.already_holding }
   if @pizzas.size >= capacity { fail Refusal.oven_full }
 
@@ -250,6 +270,10 @@ pub fn is_out(pizza: Pizza) -> Bool { pizza.center.y >= floor.mouth_row }
 pub fn Oven.unload(edit self) -> Pizza {
   claim if succeeds {
     (old self).held() == some(result) and every pizza in @pizzas { pizza.id != result.id }
+  }
+
+  claim if succeeds and old @hold is some(hold) {
+    @pizzas == (old @pizzas)[..hold.index] + (old @pizzas)[hold.index + 1..]
   }
 
   claim if fails { self == old self }

@@ -36,6 +36,14 @@ test "the empty blade goes under a pizza, but not out of its far side" {
   expect oven.pizzas[0].center == Point(14, 10)
 }
 
+test "a pizza that's picked up by its edge rides on the blade by that edge" {
+  var oven = oven_with_pizza(8)
+  _ = oven.push(2)
+  oven.pick_up_or_set_down()
+  expect oven.push(15) == 8
+  expect oven.unload().center == Point(14, 16)
+}
+
 test "the paddle can't jump, even to where there's room" {
   var oven = Oven.new()
   far = Paddle { blade: Point(14, 16), grip: 14 }
