@@ -1,4 +1,5 @@
-import ./helpers { night_of }
+import ./floor { Point }
+import ./helpers { night_of, set_down_at }
 
 test "the hints follow a pizza from its ticket until it's overdone" {
   var night = night_of([:margherita])
@@ -27,4 +28,18 @@ test "the hints follow a pizza from its ticket until it's overdone" {
 
   for _ in 0..8 { night.work(:slide(:outward)) }
   expect hint(night).starts_with("Press Enter to serve Ada")
+}
+
+test "the hints say to lift a pizza whose bottom is done, and when its guest has gone" {
+  var night = night_of([:funghi])
+  night.make(1)
+  set_down_at(edit night, Point(21, 8))
+  for _ in 0..470 { night.tick() }
+  expect hint(night).starts_with("The bottom's done")
+
+  night.work(:lift_or_lower)
+  expect hint(night).starts_with("The top browns fast")
+
+  for _ in 0..130 { night.tick() }
+  expect hint(night).starts_with("This one is a spare")
 }

@@ -1,0 +1,49 @@
+import ./floor { Point }
+import ./helpers { guests_for, set_down_at }
+
+// Ada has walked out, so her pepperoni is a spare. The blade is under Carlo's pizza.
+fn busy_night() -> Night {
+  var guests = guests_for([:pepperoni, :margherita, :funghi, :margherita, :funghi, :funghi])
+  guests[0].patience = 200
+  guests[2].order.top = :light
+  guests[2].order.bottom = :charred
+  guests[3].gap = 900
+
+  var night = Night(guests)
+  for index, spot in [Point(8, 5), Point(20, 11), Point(15, 4)] {
+    night.make(index + 1)
+    set_down_at(edit night, spot)
+    for _ in 0..100 { night.tick() }
+  }
+
+  night
+}
+
+test "each pizza is drawn where it lies, with its ticket, and the close look has its own order" {
+  expect render(busy_night(), none, :symbols, 80, 24).text().trim_end() == """
+    SIX PIZZAS, ONE FIRE                         2 to come   1 walked out   ★ 0   $0
+    ###################################################### #1
+    ############                              ############
+    ########                 11110000             ######## #2 Bea   Margherita  0:31
+    ######^^     99999999   1111100000              ######    top 5.5 bottom 5.5
+    ####^^^^    9999999888 11111#300000               #### #3 Carlo Funghi      0:31
+    ####^^^^   99999--99999 1111111000                ####    top 4.0 bottom 7.0
+    ##^^^^^^    9999999999   11111111                   ## #4 Dev   Margherita  0:31
+    ##^^^^^^     99999999       ||                      ##    top 5.5 bottom 5.5 NEW
+    ##^^^^^^                    ||                      ## #5
+    ##^^^^^^                    ||       11111111       ##
+    ##^^^^^^                    ||      1111111111      ## #6
+    ##^^^^^^                    ||     11111#211111     ##
+    ####^^^^                    ||      1111111111    #### ─────────────────────────
+    ####^^^^                    ||       11111111     #### On the stone     now ☆☆☆
+    ######^^                    ||                  ######     top         bottom
+    ################            ||            ############   1.2 0.9      1.5 1.4
+                                ||                         1.4     0.8  1.5     1.4
+                                ||                         1.5     0.9  1.5     1.4
+                                ||                           1.3 1.0      1.5 1.4
+                                ||                          wants 4.0    wants 7.0
+                                ||                         Stone at the blade: 358°C
+    Turn the pale side to the fire now and then.
+    ←↑↓→ move  Space pick/set  z x turn  c lift  Enter make/serve  b bin  p help
+    """
+}
