@@ -1,0 +1,112 @@
+import random
+import ./helpers { guests_for }
+import ./reach { Direction }
+
+fn cooking_for(guests: [Guest]) -> App {
+  var app = App(0)
+  app.open_for(guests)
+  app.resume()
+  app
+}
+
+fn App.slide(edit self, direction: Direction, tiles: Int) {
+  for _ in 0..tiles { @work(:slide(direction)) }
+}
+
+test "Enter makes no second pizza for a ticket, and gives a spare to nobody" {
+  var app = cooking_for(guests_for([:funghi]))
+  app.use_next_ticket()
+  app.slide(:inward, 14)
+  app.work(:pick_up_or_set_down)
+  app.use_next_ticket()
+  expect app.notice() == "Every ticket has its pizza already." and app.night.oven.pizzas.size == 1
+
+  // Making another by number leaves the first as a spare.
+  app.use_ticket(1)
+  app.slide(:inward, 7)
+  app.slide(:right, 6)
+  app.work(:pick_up_or_set_down)
+  app.tick()
+  app.slide(:left, 6)
+  app.slide(:inward, 7)
+  app.work(:pick_up_or_set_down)
+  app.slide(:outward, 14)
+  app.use_next_ticket()
+  expect app.notice() is some(notice) and notice.starts_with("That pizza is a spare")
+
+  app.use_ticket(1)
+  expect app.screen is :served(_, pizza) and pizza.id == 0
+}
+
+fn App.come_out(edit self) {
+  @slide(:outward, 15)
+  across = 14 - @night.oven.paddle.blade.x
+  @slide(if across < 0 { :left } else { :right }, across.abs())
+  @slide(:outward, 15)
+}
+
+// Takes the blade straight at a pizza, and tries to bring that out and serve it.
+fn App.fetch(edit self, pizza: Pizza) {
+  @come_out()
+  @work(:bin)
+  offset = pizza.center.minus(@night.oven.paddle.blade)
+  @slide(if offset.x < 0 { :left } else { :right }, offset.x.abs())
+  @slide(if offset.y < 0 { :inward } else { :outward }, offset.y.abs())
+  if @night.oven.hold is none { @work(:pick_up_or_set_down) }
+  @come_out()
+  @use_next_ticket()
+}
+
+fn App.blunder(edit self, edit rng: random.Rng) {
+  match rng.below(10) {
+    0 => @use_next_ticket()
+    1 => @use_ticket(1 + rng.below(6))
+    2 => if rng.choice(@night.oven.pizzas) is some(pizza) { @fetch(pizza) }
+    3 => @work([Move.lift_or_lower, :turn(:clockwise), :bin][rng.below(3)])
+    4 => @slide(Direction.all[rng.below(4)], rng.below(9))
+    else => {
+      @use_ticket(1 + rng.below(6))
+      @slide(:inward, 6 + rng.below(10))
+      @slide(if rng.below(2) == 0 { :left } else { :right }, rng.below(10))
+      @work(:pick_up_or_set_down)
+    }
+  }
+}
+
+// A pizza is meant for one ticket at most, of its own recipe, and none is left spare while a ticket
+// needs it.
+fn has_sound_rail(night: Night) -> Bool {
+  slips = rail.slips(night)
+  pizzas = night.oven.pizzas
+  for slip in slips {
+    if slip.pizza_id is some(id)
+        and not pizzas.any(pizza => pizza.id == id and pizza.recipe == slip.order.recipe) {
+      return false
+    }
+  }
+
+  pizzas.all(pizza => match slips.count(slip => slip.pizza_id == some(pizza.id)) {
+    0 => not slips.any(slip => slip.pizza_id is none and slip.order.recipe == pizza.recipe)
+    1 => true
+    else => false
+  })
+}
+
+test "a blundering cook gets to closing time, and the rail is always sound" {
+  (crowd, seed) = (each(Crowd.all), each(0..4))
+  var app = cooking_for(crowd.invite(seed)), rng = random.new(seed)
+  while app.screen is not :takings {
+    expect app.night.now < 20_000
+    app.blunder(edit rng)
+    expect has_sound_rail(app.night)
+
+    app.resume()
+    for _ in 0..50 {
+      if app.screen is :cooking { app.tick() }
+    }
+  }
+
+  expect rail.slips(app.night).is_empty()
+  expect app.night.visits.any(visit => visit.status is :served(_))
+  expect not app.night.visits.any(visit => visit.status is :expected)
+}
