@@ -77,6 +77,7 @@ fn App.tell(edit self, text: Str) {
 
 pub fn App.tick(edit self) {
   claim @night.now == old @night.now + 1 and @night.oven.has_cooked_once_since(old @night.oven)
+  claim @screen == if @night.is_over() { :takings } else { old @screen }
 
   @night.tick()
   if @night.is_over() { @screen = :takings }

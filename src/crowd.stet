@@ -61,4 +61,9 @@ test "guests ask for every recipe, with every top and every bottom" {
     == 27
 }
 
+test "guests wait less on a busier night" {
+  (crowd, seconds) = each((Crowd.quiet, 180), (Crowd.busy, 150), (Crowd.slammed, 130))
+  expect crowd.invite(1).all(guest => guest.patience == seconds * 10)
+}
+
 expect Crowd.busy.invite(1) != Crowd.busy.invite(2)

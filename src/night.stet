@@ -140,6 +140,8 @@ pub fn Night.tick(edit self) {
 
 // A slide that's blocked isn't a failure. The paddle just stays where it is.
 pub fn Night.work(edit self, move: Move) {
+  claim @visits == old @visits
+
   match move {
     :slide(direction) => _ = reach.slide(edit @oven, direction)
     :pick_up_or_set_down => @oven.pick_up_or_set_down()
@@ -156,6 +158,14 @@ pub fn Night.make(edit self, number: TicketNumber) {
   claim if fails { self == old self }
   claim if succeeds and (old self).find_ticket(number) is some(index) {
     @oven.held()?.recipe == @visits[index].guest.order.recipe
+  }
+
+  // Nobody comes or goes, and no ticket's time changes.
+  claim every i, visit in old @visits {
+    @visits[i] == visit
+      or (visit.status is :waiting(was)
+        and @visits[i].status is :waiting(ticket)
+        and ticket == Ticket { ..was, made: ticket.made })
   }
 
   index = @find_ticket(number) else fail TicketError.no_such_ticket
@@ -192,6 +202,8 @@ pub fn Night.serve(edit self, number: TicketNumber) -> Size {
 }
 
 pub fn Night.is_over(self) -> Bool {
+  claim result == not any visit in @visits { visit.status is :expected | :waiting(_) }
+
   @visits.all(visit => visit.status is :served(_) | :walked_out)
 }
 
