@@ -1,9 +1,10 @@
 // A Session runs the view with no terminal.
 import ./crowd { Guest }
 import ./floor { Point }
-import ./helpers { guests_for }
+import ./helpers { guests_for, two_rows }
 import ./order { Order }
 import ./oven { height_of }
+import ./pizza { Recipe }
 
 type Game { app: App, session: ui.Session }
 
@@ -92,6 +93,14 @@ test "a refusal is explained for three seconds" {
   expect not game.screen().contains(notice)
 }
 
+test "dough that has only been held up in the dome is still refused" {
+  var game = three_tickets()
+  game.press("1WWc")
+  game.wait(1s)
+  game.press("SS1")
+  expect game.screen().contains("That's raw dough.")
+}
+
 test "the clock stops while the terminal is too small" {
   var game = three_tickets()
   start = game.app.night.now
@@ -168,6 +177,39 @@ test "guests who are served out of turn each get their own card, and the till ad
   expect takings.contains("The rent is paid, just.")
   expect takings.contains("Ada    Margherita  ★☆☆  $8          Carlo  Funghi      ★★☆  $14")
   expect takings.contains("Bea    Margherita  ★★★  $20         Dev    Funghi      ☆☆☆  $0")
+}
+
+test "keys 1 to 6 fill the oven, and the clock keeps its pace however full it is" {
+  recipes = [Recipe.margherita, :pepperoni, :funghi, :funghi, :margherita, :pepperoni]
+  var app = App(0)
+  app.open_for(guests_for(recipes))
+  app.resume()
+  var game = Game(app)
+  game.skip(1)
+
+  for index, keys in ["AaaWW", "WW", "DddWW", "Aaaw", "Dddw", ""] {
+    game.press("{index + 1}Www{keys} ")
+    start = game.app.night.now
+    game.wait(1s)
+    expect game.app.night.now == start + 10
+  }
+
+  expect game.app.night.oven.pizzas.map(pizza => pizza.recipe) == recipes
+  expect game.app.night.oven.pizzas.map(pizza => pizza.center) == two_rows
+}
+
+test "p and Esc stop the clock and the paddle, and start them again" {
+  key = each("p", "\x1b")
+  var game = three_tickets()
+  start = game.app.night
+  game.press(key)
+  game.press("w1")
+  game.wait(1s)
+  expect game.screen().contains("HOW TO COOK") and game.app.night == start
+
+  game.press(key)
+  game.wait(1s)
+  expect game.app.night.now == start.now + 10
 }
 
 test "the menu opens the chosen night, by way of the help page" {
