@@ -39,3 +39,8 @@ pub fn put_centered(edit frame: Frame, row: Int, text: Str, style: Style) {
 }
 
 expect countdown(1) == "0:01" and countdown(1500) == "2:30"
+
+test "a slice's label runs from blue through green to red" {
+  expect [-25, -15, -8, -7, 7, 8, 15, 25].map(excess => excess_style(excess).background)
+    == [68, 111, 152, 77, 77, 221, 209, 196].map(number => tui.Color.numbered(u8(number)))
+}

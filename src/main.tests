@@ -19,6 +19,18 @@ test "q quits, and the terminal is put back" {
   expect Stdout.out.contains("On the paddle")
 }
 
+test "the oven is drawn in symbols with fewer than 256 colors, or with NO_COLOR" {
+  run_as_written()
+  (name, has_no_color) = (each("xterm", "xterm-256color"), each(false, true))
+  Env.vars["TERM"] = name
+  if has_no_color { Env.vars["NO_COLOR"] = "1" }
+  Stdin.after(1s, "q")
+  expect main() == 0
+
+  is_colored = name == "xterm-256color" and not has_no_color
+  expect Stdout.out.contains("▀") == is_colored and Stdout.out.contains("^^") != is_colored
+}
+
 test "Ctrl-C isn't a success" {
   run_as_written()
   Stdin.after(1s, "\x03")
