@@ -133,19 +133,20 @@ pub proof fn no_step_sweeps_the_handle_over_a_pizza(
   spec y = start.1 * (span - time) + end.1 * time
   claim 4 * 4 * (x * x + y * y) > 11 * 11 * (whole * whole) * (span * span)
 
+  // The point starts three tiles away or more.
   no_point_of_a_clear_handle_touches(from, center, part, whole)
+
+  // It ends as far away.
   no_point_of_a_clear_handle_touches(to, center, part, whole)
 
   // Since the ends move a tile at most each way, so does every point between them.
   (dx, dy) = (end.0 - start.0, end.1 - start.1)
-  prove dx == (to.blade.x - from.blade.x) * part + (to.grip - from.grip) * (whole - part)
-  prove dy == (to.blade.y - from.blade.y) * part
   prove -whole <= dx <= whole and -whole <= dy <= whole
-  prove dx * dx <= whole * whole and dy * dy <= whole * whole
 
-  // Stewart's theorem gives the distance to a point between two others.
   (a, b, step) =
     (start.0 * start.0 + start.1 * start.1, end.0 * end.0 + end.1 * end.1, dx * dx + dy * dy)
+
+  // Stewart's theorem gives the distance to a point between two others.
   prove x * x + y * y == span * (span - time) * a + span * time * b - time * (span - time) * step
   a_short_chord_stays_far_out(a, b, step, whole * whole, time, span)
 }
@@ -156,10 +157,9 @@ proof fn a_short_chord_stays_far_out(a: Int, b: Int, step: Int, tile: Int, time:
   claim 16 * (span * (span - time) * a + span * time * b - time * (span - time) * step)
     > 121 * tile * (span * span)
 
-  // The chord is nearest at half time, where it has lost half a square tile at most.
   prove span * (span - time) * (a - 9 * tile) >= 0
-  prove span * time * (b - 9 * tile) >= 0
   prove time * (span - time) * (2 * tile - step) >= 0
+
+  // The chord is nearest at half time, where it has lost half a square tile at most.
   prove (span - 2 * time) * (span - 2 * time) * tile >= 0
-  prove tile * (span * span) > 0
 }
