@@ -87,6 +87,7 @@ pub spec fn Order.dollars_due(self, pizza: Pizza) -> Int {
 }
 
 pub fn Order.judge(self, pizza: Pizza) -> Verdict {
+  claim never panics
   claim result.grade.stars == @stars_due(pizza) and result.grade.dollars == @dollars_due(pizza)
   claim result.worst_slice < slice_count
   claim result.grade.stars == stars_for(self, pizza.slices[result.worst_slice])

@@ -311,6 +311,7 @@ pub spec fn Oven.has_cooked_once_since(self, before: Oven) -> Bool {
 }
 
 pub fn Oven.tick(edit self) {
+  claim never panics
   claim @has_cooked_once_since(old self)
 
   for index in 0..@pizzas.size { @pizzas[index].bake(@stone, height_of(index, @hold)) }
