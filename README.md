@@ -28,24 +28,46 @@ Press Enter twice to get to the oven. For your first pizza, press Enter, `d`, `W
 After 21 seconds press `X`. After 21 more, press Space, `S` twice and Enter.
 
 ## What's proved
-These hold for calls that return. It isn't proved that nothing panics.
-- **Each slice cooks by itself.** In a tick, what it gains depends only on its own position, the heat
-  of the stone there, the recipe and how high the pizza is held. A top that's nearer the fire browns
-  no slower, nor does a bottom on hotter stone, and a bottom that's off the stone doesn't brown.
-- **Nothing that the oven does makes a slice paler.**
-- **A resting pizza takes heat from the tiles that it covers,** down to 200°C, and no other tile
-  loses any.
+These hold for calls that return. The oven's cooking and the grading of a pizza are proved never to
+panic, and the rest of the game isn't. Every proof stops short of the keys, the timer and the drawing.
+- **Each slice cooks by itself.** Each tick of the game bakes every pizza once, however many there are.
+  What a slice gains depends only on its own position, the heat of the stone there, the recipe and how
+  high the pizza is held. Until it's charcoal, a top that's over the stone always browns, and so does
+  a bottom that's resting on it. A bottom that's off the stone doesn't.
+- **What browns faster.** Of two like tops that are over the stone, the one nearer the fire browns no
+  slower, and nor does a bottom on hotter stone. In the same place, a pepperoni's top browns faster than
+  a margherita's, and a funghi's more slowly. By how much is only tested.
+- **Browning never reverses.** A new pizza is raw, a tick makes no slice paler, and nothing else that
+  the player does in a night changes a slice.
+- **A pizza leaves a cold patch.** A resting pizza takes heat from the tiles within its radius, down to
+  200°C. No other tile loses any, and a cold one recovers in each tick, by a degree at most. Making,
+  moving, serving or binning a pizza changes no tile's heat.
 - **No two pizzas overlap, and the paddle's handle, up to the middle of the blade, touches no pizza
-  but the one that the blade is under.** A step moves each end by one tile at most, and moves no pizza
-  but the one that's held.
+  but the one that the blade is under,** even part way through a step. A step moves each end by one tile
+  at most each way, and moves no pizza but the one that's held. The exception is that making a pizza
+  puts the empty paddle straight back on the counter.
+- **No pizza covers a tile of the fire or a wall,** and the middle of the blade is never on one. A pizza
+  that's been set down is wholly on the stone, and there are six pizzas at most.
 - **No pizza is served to two guests,** and an order that's been filled stays filled. A guest gets the
-  pizza that was on the paddle, and it has the recipe that they ordered.
-- **A pizza's stars are those of its worst slice,** and its grade pays nothing if any slice is raw or
-  charcoal.
+  pizza that was on the paddle. It has the recipe that they ordered, and isn't raw dough.
+- **A pizza's stars are those of its worst slice,** and it pays the price above, which is nothing if any
+  slice is raw or charcoal. The night's dollars and stars are the sums for the pizzas that were served.
+- **Serving a guest brings up the card for their pizza and their order.** What the card draws from those
+  is only tested.
+- **A guest's patience starts with their ticket,** whose number no other waiting guest has. Unless
+  they're served, they walk out just when it ends. A tick closes the night just when every guest is
+  served or gone.
+
+## What's checked as the game runs
+The oven tests each step of the paddle, and refuses one that would hit something. For pizzas, walls and
+the fire, that test is proved to keep the rules above. Its test that the handle comes through the mouth
+has no proof.
 
 ## What's only tested
-- The rates of cooking, where each slice lies, and which tiles a pizza covers.
-- That the paddle can get where it should, and sweeps over no pizza between one step and the next.
-  Walls and the fire are checked on every step as the game runs.
+- The oven's shape, where its flames are tallest, and the rates of cooking and cooling.
+- Which tile each slice lies on, and that a turn moves it to its neighbor's.
+- That the paddle can get where it should, and can pick up, lift and turn a pizza there.
 - That six pizzas fit, and that every possible order can be cooked to three stars in an empty oven.
-- Guests' comings and goings, the night's totals, the keys and all that's drawn.
+- What guests order, when they arrive and how patient they are, and which pizza is meant for which ticket.
+- The card: each slice on its four plates, in color and in digits, and each slice's row against the order.
+- The other screens, the keys, and when the clock runs.
