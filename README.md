@@ -64,7 +64,8 @@ the fire, that test is proved to keep the rules above. Its test that the handle 
 has no proof.
 
 ## What's only tested
-- The oven's shape, where its flames are tallest, and the rates of cooking and cooling.
+- The oven's shape, where its flames are tallest, how hot its stone gets, and the rates of cooking and
+  cooling.
 - Which tile each slice lies on, and that a turn moves it to its neighbor's.
 - That the paddle can get where it should, and can pick up, lift and turn a pizza there.
 - That six pizzas fit, and that every possible order can be cooked to three stars in an empty oven.

@@ -77,6 +77,11 @@ spec fn ticket_number(visit: Visit) -> Int? {
 }
 
 pub fn Night.new(guests: [Guest]) -> Night {
+  claim result.now == 0 and result.visits.size == guests.size
+  claim every i, guest in guests {
+    result.visits[i].guest == guest and may_follow(result.visits[i].status, Visit { guest }, 0)
+  }
+
   var night = Night { oven: Oven.new(), visits: guests.map(guest => Visit { guest }) }
   night.take_next_order()
   night
