@@ -1,5 +1,6 @@
 import random
-import ./helpers { guests_for }
+import ./helpers { guests_for, set_down_at, two_rows }
+import ./pizza { Recipe }
 import ./reach { Direction }
 
 fn cooking_for(guests: [Guest]) -> App {
@@ -36,6 +37,28 @@ test "Enter makes no second pizza for a ticket, and gives a spare to nobody" {
 
   app.use_ticket(1)
   expect app.screen is :served(_, pizza) and pizza.id == 0
+}
+
+test "Enter serves an adopted pizza to its own guest, though an older one has become a spare" {
+  var guests = guests_for([Recipe.funghi; 5])
+  for index in 0..3 { guests[index].patience = 10 * (index + 1) }
+  var app = cooking_for(guests)
+  for _ in 0..4 { app.tick() }
+  for spot in two_rows[..2] {
+    app.use_next_ticket()
+    set_down_at(edit app.night, spot)
+  }
+
+  // Ada and Bea walk out, so Carlo adopts the first pizza, and Dev the one over the blade.
+  while app.night.visits[1].status is not :walked_out { app.tick() }
+  expect rail.slip_for(app.night, 1)?.order.customer == "Dev"
+
+  // Carlo walks out too, while Dev's is being brought out.
+  app.work(:pick_up_or_set_down)
+  while app.night.visits[2].status is not :walked_out { app.tick() }
+  app.slide(:outward, 14)
+  app.use_next_ticket()
+  expect app.screen is :served(order, _) and order.customer == "Dev"
 }
 
 fn App.come_out(edit self) {
