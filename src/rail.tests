@@ -1,4 +1,5 @@
-import ./helpers { night_of }
+import ./helpers { guests_for, night_of, set_down_at, two_rows }
+import ./pizza { Recipe }
 
 fn pairs(night: Night) -> List<(Int, Size?)> {
   slips(night).map(slip => (slip.number, slip.pizza_id))
@@ -34,4 +35,44 @@ test "a pizza whose guest is gone is a spare, and the oldest ticket for its reci
 
   // The newest guest has taken over number 1.
   expect pairs(night) == [(2, none), (3, none), (4, none), (5, none), (6, some(0)), (1, none)]
+}
+
+type Patience = Int where 1 <= it <= 40
+type Step = bake(TicketNumber) | bin(TicketNumber) | serve(TicketNumber, TicketNumber) | wait
+
+// Only making a ticket a new pizza takes the old one from it, while both are still there.
+fn has_kept_pizzas(now: Night, before: Night, remade: TicketNumber? = none) -> Bool {
+  slips(before).all(was => {
+    slip = slips(now).first_where(open => open.order == was.order) else return true
+    is_in_oven = now.oven.pizzas.any(pizza => some(pizza.id) == was.pizza_id)
+    slip.pizza_id == was.pizza_id or not is_in_oven or remade == some(was.number)
+  })
+}
+
+test "a ticket keeps its pizza, whatever happens to the other tickets and pizzas" (
+  patience: [Patience; 7],
+  steps: List<Step>,
+) {
+  var guests = guests_for([Recipe.funghi, :funghi, :pepperoni, :funghi, :funghi, :funghi, :funghi])
+  for index, edit guest in guests { guest.patience = 5 + patience[index] }
+  var night = Night(guests)
+  for _ in 0..5 { night.tick() }
+
+  for step in steps.first_items(30) {
+    if step is :bake(number) | :bin(number) | :serve(number, _) {
+      unmade = night
+      night.make(number) catch _ { continue }  // There's no such ticket, or no room.
+      expect has_kept_pizzas(night, unmade, remade: number)
+    }
+
+    before = night
+    match step {
+      :bake(_) => set_down_at(edit night, two_rows[night.oven.pizzas.size - 1])
+      :bin(_) => night.work(:bin)
+      :serve(_, number) => _ = night.serve(number) catch _ { night.work(:bin) }
+      :wait => for _ in 0..5 { night.tick() }
+    }
+
+    expect has_kept_pizzas(night, before)
+  }
 }
