@@ -36,6 +36,7 @@
 - A pizza may go to any ticket for its recipe. Another recipe is refused, and so is dough that has
   never been on the stone.
 - A pizza with no ticket is a spare, marked `--`, and the oldest ticket that needs its recipe adopts it.
+- A ticket keeps its pizza, made or adopted, until that leaves the oven or the player makes it another.
 - A pepperoni's top browns faster than a margherita's, and a funghi's more slowly.
 - Each night's first order is a golden margherita. The night ends when every guest is served or gone.
 - The clock stops on every screen but the oven's, and while the terminal is too small.

@@ -50,6 +50,7 @@ panic, and the rest of the game isn't. Every proof stops short of the keys, the 
   that's been set down is wholly on the stone, and there are six pizzas at most.
 - **No pizza is served to two guests,** and an order that's been filled stays filled. A guest gets the
   pizza that was on the paddle. It has the recipe that they ordered, and isn't raw dough.
+- **A waiting guest's ticket keeps its pizza** while that's in the oven, unless you make them another.
 - **A pizza's stars are those of its worst slice,** and it pays the price above, which is nothing if any
   slice is raw or charcoal. The night's dollars and stars are the sums for the pizzas that were served.
 - **Serving a guest brings up the card for their pizza and their order.** What the card draws from those
@@ -69,6 +70,8 @@ has no proof.
 - Which tile each slice lies on, and that a turn moves it to its neighbor's.
 - That the paddle can get where it should, and can pick up, lift and turn a pizza there.
 - That six pizzas fit, and that every possible order can be cooked to three stars in an empty oven.
-- What guests order, when they arrive and how patient they are, and which pizza is meant for which ticket.
+- What guests order, when they arrive and how patient they are.
+- Which pizza a ticket gets in the first place, that no two tickets share one, and that Enter serves it
+  to that ticket.
 - The card: each slice on its four plates, in color and in digits, and each slice's row against the order.
 - The other screens, the keys, and when the clock runs.

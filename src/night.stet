@@ -9,8 +9,9 @@ import ./reach { Direction }
 pub const max_tickets = 6
 pub type TicketNumber = Int where 1 <= it <= max_tickets
 
-// `made` is the id of the last pizza that was made for this ticket.
-pub data Ticket { number: TicketNumber, deadline: Int, made: Size? = none }
+// `pizza_id` is the pizza that's meant for this ticket. That's only advice to the player, who may
+// serve a pizza to any ticket for its recipe.
+pub data Ticket { number: TicketNumber, deadline: Int, pizza_id: Size? = none }
 
 pub type Status = expected | waiting(Ticket) | served(Pizza) | walked_out
 
@@ -18,6 +19,10 @@ pub data Visit { guest: Guest, status: Status = :expected }
 
 pub fn Visit.grade(self) -> Grade? {
   if @status is :served(pizza) { @guest.order.judge(pizza).grade } else { none }
+}
+
+fn Visit.pizza_id(self) -> Size? {
+  if @status is :waiting(ticket) { ticket.pizza_id } else { none }
 }
 
 pub type TicketError = no_such_ticket | wrong_recipe(Recipe)
@@ -65,6 +70,11 @@ pub type Night {
     }
   }
 
+  // A waiting guest keeps their pizza while it's in the oven, unless they're made another.
+  claim every method except [make] {
+    every i, visit in old @visits { keeps_pizza(@visits[i], visit, @oven.pizzas) }
+  }
+
   // Making, moving and serving pizzas take no time, and leave every slice and cold patch alone.
   claim every method except [tick] { @now == old @now and @oven.has_not_cooked_since(old @oven) }
 
@@ -74,6 +84,39 @@ spec fn served_id(visit: Visit) -> Int? {
 
 spec fn ticket_number(visit: Visit) -> Int? {
   if visit.status is :waiting(ticket) { some(ticket.number) } else { none }
+}
+
+// Nothing about the visit has changed, except perhaps which pizza is meant for it.
+spec fn is_undisturbed(visit: Visit, before: Visit) -> Bool {
+  if visit.status is :waiting(ticket) and before.status is :waiting(was) {
+    return visit.guest == before.guest and ticket == Ticket { ..was, pizza_id: ticket.pizza_id }
+  }
+
+  visit == before
+}
+
+spec fn keeps_pizza(visit: Visit, before: Visit, pizzas: [Pizza]) -> Bool {
+  visit.status is not :waiting(_) or every pizza in pizzas {
+    if before.pizza_id() == some(pizza.id) { visit.pizza_id() == some(pizza.id) }
+  }
+}
+
+// Each ticket that has no pizza in the oven, oldest first, adopts a spare of its recipe.
+fn adopt_spares(edit visits: [Visit], pizzas: [Pizza]) {
+  claim every i, visit in old visits {
+    is_undisturbed(visits[i], visit) and keeps_pizza(visits[i], visit, pizzas)
+  }
+
+  for index in 0..visits.size {
+    :waiting(ticket) = visits[index].status else continue
+    if pizzas.any(pizza => some(pizza.id) == ticket.pizza_id) { continue }
+    spare = pizzas.first_where(pizza => {
+      pizza.recipe == visits[index].guest.order.recipe
+        and not visits.any(visit => visit.pizza_id() == some(pizza.id))
+    })
+
+    visits[index].status = :waiting(Ticket { ..ticket, pizza_id: spare?.id })
+  }
 }
 
 pub fn Night.new(guests: [Guest]) -> Night {
@@ -122,7 +165,7 @@ spec fn may_follow(status: Status, before: Visit, now: Int) -> Bool {
     :expected => status is :expected
       or (status is :waiting(ticket) and ticket.deadline == now + before.guest.patience)
     :waiting(ticket) => if now < ticket.deadline {
-      status == before.status
+      is_undisturbed(Visit { ..before, status }, before)
     } else {
       status is :walked_out
     }
@@ -141,18 +184,22 @@ pub fn Night.tick(edit self) {
   }
 
   @take_next_order()
+  adopt_spares(edit @visits, @oven.pizzas)
 }
 
 // A slide that's blocked isn't a failure. The paddle just stays where it is.
 pub fn Night.work(edit self, move: Move) {
-  claim @visits == old @visits
+  claim every i, visit in old @visits { is_undisturbed(@visits[i], visit) }
 
   match move {
     :slide(direction) => _ = reach.slide(edit @oven, direction)
     :pick_up_or_set_down => @oven.pick_up_or_set_down()
     :lift_or_lower => @oven.lift_or_lower()
     :turn(spin) => @oven.turn(spin)
-    :bin => _ = @oven.unload()
+    :bin => {
+      _ = @oven.unload()
+      adopt_spares(edit @visits, @oven.pizzas)
+    }
   }
 }
 
@@ -165,17 +212,16 @@ pub fn Night.make(edit self, number: TicketNumber) {
     @oven.held()?.recipe == @visits[index].guest.order.recipe
   }
 
-  // Nobody comes or goes, and no ticket's time changes.
+  // Nobody comes or goes, no ticket's time changes, and no other ticket loses its pizza.
   claim every i, visit in old @visits {
-    @visits[i] == visit
-      or (visit.status is :waiting(was)
-        and @visits[i].status is :waiting(ticket)
-        and ticket == Ticket { ..was, made: ticket.made })
+    is_undisturbed(@visits[i], visit)
+      and (ticket_number(visit) == some(number) or keeps_pizza(@visits[i], visit, @oven.pizzas))
   }
 
   index = @find_ticket(number) else fail TicketError.no_such_ticket
   id = @oven.load(@visits[index].guest.order.recipe)
-  if edit @visits[index].status is :waiting(ticket) { ticket.made = id }
+  if edit @visits[index].status is :waiting(ticket) { ticket.pizza_id = id }
+  adopt_spares(edit @visits, @oven.pizzas)
 }
 
 // Gives the pizza on the paddle to any ticket for its recipe. Returns the index of that visit.
@@ -195,7 +241,7 @@ pub fn Night.serve(edit self, number: TicketNumber) -> Size {
   }
 
   claim if succeeds {
-    every i, visit in old @visits { i == result or @visits[i] == visit }
+    every i, visit in old @visits { i == result or is_undisturbed(@visits[i], visit) }
   }
 
   index = @find_ticket(number) else fail TicketError.no_such_ticket
@@ -203,6 +249,7 @@ pub fn Night.serve(edit self, number: TicketNumber) -> Size {
   wanted = @visits[index].guest.order.recipe
   if held.recipe != wanted { fail TicketError.wrong_recipe(wanted) }
   @visits[index].status = :served(@oven.unload())
+  adopt_spares(edit @visits, @oven.pizzas)
   index
 }
 
