@@ -1,5 +1,6 @@
 import ./floor { Point }
-import ./helpers { night_of, set_down_at }
+import ./helpers { night_of, set_down_at, two_rows }
+import ./pizza { Recipe }
 
 test "the hints follow a pizza from its ticket until it's overdone" {
   var night = night_of([:margherita])
@@ -42,4 +43,15 @@ test "the hints say to lift a pizza whose bottom is done, and when its guest has
 
   for _ in 0..130 { night.tick() }
   expect hint(night).starts_with("This one is a spare")
+}
+
+test "with a ticket waiting and the oven full, the hint is to make room" {
+  var night = night_of([Recipe.funghi, :pepperoni])
+  for spot in two_rows {
+    night.make(1)
+    set_down_at(edit night, spot)
+  }
+
+  for _ in 0..6 { night.work(:slide(:outward)) }
+  expect hint(night) == "A ticket is NEW, but the oven is full. Serve or bin a pizza first."
 }
