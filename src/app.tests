@@ -1,5 +1,6 @@
 import random
 import ./helpers { guests_for, set_down_at, two_rows }
+import ./hints
 import ./pizza { Recipe }
 import ./reach { Direction }
 
@@ -59,6 +60,24 @@ test "Enter serves an adopted pizza to its own guest, though an older one has be
   app.slide(:outward, 14)
   app.use_next_ticket()
   expect app.screen is :served(order, _) and order.customer == "Dev"
+}
+
+test "Enter works whenever a hint says to press it, however full the oven and the rail are" {
+  (pizzas, tickets, tiles_out) = (each(1..=6), each(1..=2), each(0, 2, 3, 15))
+  var app = cooking_for(guests_for([Recipe.funghi, :pepperoni][..tickets]))
+  for spot in two_rows[..pizzas] {
+    app.use_ticket(1)
+    set_down_at(edit app.night, spot)
+  }
+
+  if each(false, true) { app.tick() }
+  if each(false, true) { app.work(:pick_up_or_set_down) }
+  for _ in 0..tiles_out { app.work(:slide(:outward)) }
+
+  if hints.hint(app.night).contains("Press Enter") {
+    app.use_next_ticket()
+    expect app.notice() is none
+  }
 }
 
 fn App.come_out(edit self) {
