@@ -1,7 +1,7 @@
 // One line of advice on what to do next.
 import ./night { Night }
 import ./order { Order, Side, grade_of }
-import ./oven { height_of, is_out }
+import ./oven { capacity, height_of, is_out }
 import ./pizza { Height, Pizza }
 import ./rail
 
@@ -30,6 +30,10 @@ table advice(top: Progress, bottom: Progress, height: Height) -> Str {
 pub fn hint(night: Night) -> Text {
   index = night.oven.touched() else {
     if rail.slips(night).any(slip => slip.pizza_id is none) {
+      if night.oven.pizzas.size == capacity {
+        return "A ticket is NEW, but the oven is full. Serve or bin a pizza first."
+      }
+
       return "A ticket is NEW. Press Enter, or its number, to make that pizza."
     }
 
