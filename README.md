@@ -46,6 +46,8 @@ panic, and the rest of the game isn't. Every proof stops short of the keys, the 
   but the one that the blade is under,** even part way through a step. A step moves each end by one tile
   at most each way, and moves no pizza but the one that's held. The exception is that making a pizza
   puts the empty paddle straight back on the counter.
+- **The pizza over the blade can always be picked up, lifted, lowered and turned by a slice,** and a held
+  one can be set down wherever it's wholly on the stone. Over the stone, lifting it browns its top faster.
 - **No pizza covers a tile of the fire or a wall,** and the middle of the blade is never on one. A pizza
   that's been set down is wholly on the stone, and there are six pizzas at most.
 - **No pizza is served to two guests,** and an order that's been filled stays filled. A guest gets the
@@ -68,7 +70,7 @@ has no proof.
 - The oven's shape, where its flames are tallest, how hot its stone gets, and the rates of cooking and
   cooling.
 - Which tile each slice lies on, and that a turn moves it to its neighbor's.
-- That the paddle can get where it should, and can pick up, lift and turn a pizza there.
+- That the paddle can get where it should.
 - That six pizzas fit, and that every possible order can be cooked to three stars in an empty oven.
 - What guests order, when they arrive and how patient they are.
 - Which pizza a ticket gets in the first place, that no two tickets share one, and that Enter serves it

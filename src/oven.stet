@@ -199,6 +199,8 @@ pub fn Oven.has_room_for(self, to: Paddle) -> Bool {
 
 // Moves the paddle by one step. Returns false, and moves nothing, if that isn't possible.
 pub fn Oven.step_to(edit self, to: Paddle) -> Bool {
+  claim result == old (is_one_step(@paddle, to) and @has_room_for(to))
+  claim @paddle == if result { to } else { old @paddle }
   claim (@paddle.grip - old @paddle.grip).abs() <= 1
     and is_within(@paddle.blade, old @paddle.blade, 2)
   claim @has_only_moved_since(old self)
@@ -217,11 +219,25 @@ pub fn Oven.step_to(edit self, to: Paddle) -> Bool {
   true
 }
 
+spec fn Oven.is_blade_under_a_pizza(self) -> Bool {
+  any pizza in @pizzas { is_within(@paddle.blade, pizza.center, 3) }
+}
+
 pub fn Oven.pick_up_or_set_down(edit self) {
   claim @pizzas == old @pizzas
+  claim if old @hold is none { succeeds == @is_blade_under_a_pizza() }
+  claim if old @hold is some(hold) { succeeds == is_wholly_on_stone(@pizzas[hold.index].center) }
+  claim if succeeds {
+    if old @hold is none { @hold is some(hold) and not hold.is_lifted } else { @hold is none }
+  }
 
   if @held() is some(pizza) {
-    if pizza.center.y > last_baking_row { fail Refusal.off_the_stone }
+    if pizza.center.y > last_baking_row {
+      // Its front edge is off the stone.
+      prove is_beneath(Point(pizza.center.x, pizza.center.y + reach), pizza.center)
+      fail Refusal.off_the_stone
+    }
+
     @hold = none
   } else {
     @hold = Hold { index: @touched() else fail Refusal.nothing_under }
@@ -231,6 +247,8 @@ pub fn Oven.pick_up_or_set_down(edit self) {
 // Lifting picks the pizza up if need be, and lowering leaves it on the paddle.
 pub fn Oven.lift_or_lower(edit self) {
   claim @pizzas == old @pizzas
+  claim succeeds == @is_blade_under_a_pizza()
+  claim if succeeds { @hold?.is_lifted == some(old @hold?.is_lifted != some(true)) }
 
   hold = @hold else Hold { index: @touched() else fail Refusal.nothing_under }
   @hold = Hold { ..hold, is_lifted: not hold.is_lifted }
@@ -241,6 +259,15 @@ pub fn Oven.turn(edit self, spin: Spin) {
   claim every i, pizza in old @pizzas {
     @pizzas[i] == Pizza { ..pizza, facing: @pizzas[i].facing }
       and (@pizzas[i] == pizza or is_within(@paddle.blade, pizza.center, 3))
+  }
+
+  // The pizza over the blade turns by a slice, whether it's resting, held or lifted.
+  claim succeeds == @is_blade_under_a_pizza()
+  claim if succeeds {
+    any i in 0..@pizzas.size {
+      (@pizzas[i].facing - (old @pizzas)[i].facing).floor_mod(slice_count)
+        == if spin is :clockwise { 1 } else { slice_count - 1 }
+    }
   }
 
   index = @touched() else fail Refusal.nothing_under

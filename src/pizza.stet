@@ -150,6 +150,15 @@ pub proof fn pepperoni_browns_fastest_and_funghi_slowest(
   claim pepperoni.bottom == margherita.bottom and margherita.bottom == funghi.bottom
 }
 
+pub proof fn lifting_hurries_the_top(slice: Slice, recipe: Recipe, position: Point, heat: Heat?) {
+  require floor.tile_at(position) is :stone
+
+  spec lifted = slice.baked(recipe, position, heat, :in_dome)
+  spec held = slice.baked(recipe, position, heat, :on_paddle)
+  claim lifted.top > held.top or lifted.top == charcoal
+  claim held.top == slice.baked(recipe, position, heat, :on_stone).top
+}
+
 // A slice after one tick. It's given only its own position and the heat there, so that nothing else
 // in the oven can affect it.
 pub fn Slice.baked(self, recipe: Recipe, position: Point, heat: Heat?, height: Height) -> Slice {
