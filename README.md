@@ -43,9 +43,11 @@ panic, and the rest of the game isn't. Every proof stops short of the keys, the 
   200°C. No other tile loses any, and a cold one recovers in each tick, by a degree at most. Making,
   moving, serving or binning a pizza changes no tile's heat.
 - **No two pizzas overlap, and the paddle's handle, up to the middle of the blade, touches no pizza
-  but the one that the blade is under,** even part way through a step. A step moves each end by one tile
-  at most each way, and moves no pizza but the one that's held. The exception is that making a pizza
-  puts the empty paddle straight back on the counter.
+  but the one that the blade is under.** Part way through a step, a carried pizza touches no other, and
+  the handle touches none but one that the blade is under as the step begins or ends. A step moves each
+  end by one tile at most each way, and moves no pizza but the one that's held. The exception is that
+  making a pizza puts the empty paddle straight back on the counter.
+- **The handle comes in through the mouth,** as measured along the middle of the front wall.
 - **The pizza over the blade can always be picked up, lifted, lowered and turned by a slice,** and a held
   one can be set down wherever it's wholly on the stone. Over the stone, lifting it browns its top faster.
 - **No pizza covers a tile of the fire or a wall,** and the middle of the blade is never on one. A pizza
@@ -62,9 +64,8 @@ panic, and the rest of the game isn't. Every proof stops short of the keys, the 
   served or gone.
 
 ## What's checked as the game runs
-The oven tests each step of the paddle, and refuses one that would hit something. For pizzas, walls and
-the fire, that test is proved to keep the rules above. Its test that the handle comes through the mouth
-has no proof.
+The oven tests each step of the paddle, and refuses one that would hit something. That test is proved to
+keep the rules above.
 
 ## What's only tested
 - The oven's shape, where its flames are tallest, how hot its stone gets, and the rates of cooking and

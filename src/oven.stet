@@ -1,7 +1,7 @@
 // The pizzas in the oven, the stone under them and the paddle among them. Only this module can move
 // or cook a pizza that's in play.
 import ./floor { Point }
-import ./paddle { Paddle, counter_row, is_one_step, is_within, passes_clear }
+import ./paddle { Paddle, comes_through_mouth, counter_row, is_one_step, is_within, passes_clear }
 import ./pizza {
   Height, Pizza, Recipe, Slice, Spin, is_baked_once, is_beneath, is_no_paler, slice_count,
 }
@@ -43,6 +43,9 @@ pub type Oven {
   // No pizza is over the fire or a wall, and nor is the middle of the blade.
   claim every pizza in @pizzas { has_floor_all_round(pizza.center) }
   claim floor.tile_at(@paddle.blade) is :stone | :counter
+
+  // The handle never crosses the front wall.
+  claim comes_through_mouth(@paddle)
 
   // A pizza that's been set down is wholly on the stone.
   claim every i, pizza in @pizzas { @hold?.index == some(i) or is_wholly_on_stone(pizza.center) }
@@ -122,6 +125,35 @@ pub proof fn the_blade_is_under_one_pizza_at_most(blade: Point, a: Point, b: Poi
   (ax, ay, bx, by) = (blade.x - a.x, blade.y - a.y, blade.x - b.x, blade.y - b.y)
   prove (a.x - b.x) * (a.x - b.x) <= 2 * ax * ax + 2 * bx * bx
   prove (a.y - b.y) * (a.y - b.y) <= 2 * ay * ay + 2 * by * by
+}
+
+// A carried pizza doesn't clip another between two steps, even as it glances off. At any fraction
+// `time / span` of a step, their centers are more than two radii apart.
+pub proof fn no_step_carries_a_pizza_over_another(
+  from: Point,
+  to: Point,
+  other: Point,
+  time: Int,
+  span: Int,
+) {
+  require not is_within(from, other, 6), not is_within(to, other, 6)
+  require (to.x - from.x).abs() <= 1, (to.y - from.y).abs() <= 1, 0 <= time <= span, span > 0
+
+  spec x = (from.x - other.x) * (span - time) + (to.x - other.x) * time
+  spec y = (from.y - other.y) * (span - time) + (to.y - other.y) * time
+  claim 2 * 2 * (x * x + y * y) > 11 * 11 * (span * span)
+
+  a = (from.x - other.x) * (from.x - other.x) + (from.y - other.y) * (from.y - other.y)
+  b = (to.x - other.x) * (to.x - other.x) + (to.y - other.y) * (to.y - other.y)
+  step = (to.x - from.x) * (to.x - from.x) + (to.y - from.y) * (to.y - from.y)
+  prove step <= 2
+
+  // Stewart's theorem gives the distance to a point between two others.
+  prove x * x + y * y == span * (span - time) * a + span * time * b - time * (span - time) * step
+  prove span * (span - time) * (a - 36) >= 0
+  prove span * time * (b - 36) >= 0
+  prove time * (span - time) * (2 - step) >= 0
+  prove (span - 2 * time) * (span - 2 * time) >= 0
 }
 
 fn is_collision_free(paddle: Paddle, pizzas: [Pizza]) -> Bool {

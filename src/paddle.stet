@@ -38,6 +38,8 @@ pub fn Paddle.clears(self, center: Point) -> Bool {
 // Returns whether the blade is off the walls and the fire, with the handle coming through the
 // mouth.
 pub fn Paddle.fits_oven(self) -> Bool {
+  claim if result { comes_through_mouth(self) }
+
   if not floor.is_open(@blade) or @blade.y > counter_row { return false }
   if not (0 <= @grip < floor.columns) { return false }
   if @blade.y >= floor.mouth_row { return true }
@@ -63,6 +65,16 @@ pub spec fn is_one_step(from: Paddle, to: Paddle) -> Bool {
   (to.blade.x - from.blade.x).abs() <= 1
     and (to.blade.y - from.blade.y).abs() <= 1
     and (to.grip - from.grip).abs() <= 1
+}
+
+// A handle that reaches the front wall's row has the mouth's end tiles on either side of it, or
+// beneath it. The sign of a cross product says which side of the handle a tile is on.
+pub spec fn comes_through_mouth(paddle: Paddle) -> Bool {
+  (hx, hy) = (paddle.blade.x - paddle.grip, paddle.blade.y - grip_row)
+  cy = floor.mouth_row - grip_row
+  paddle.blade.y > floor.mouth_row
+    or (hx * cy - hy * (floor.mouth_left - paddle.grip) <= 0
+      and hx * cy - hy * (floor.mouth_right - paddle.grip) >= 0)
 }
 
 // The nearest point of the handle is the hand, the blade, or the foot of a perpendicular.
