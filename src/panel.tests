@@ -1,4 +1,5 @@
-import ./helpers { night_of }
+import ./floor { Point }
+import ./helpers { night_of, set_down_at }
 
 test "the panel lists the tickets, and the slices as they lie in the oven" {
   var night = night_of([:margherita, :funghi])
@@ -32,4 +33,28 @@ test "the panel lists the tickets, and the slices as they lie in the oven" {
      wants 5.5    wants 5.5
     Stone at the blade: 329°C
     """
+}
+
+// A golden margherita after 42 seconds in one position. Its bottom is right, and its top is uneven.
+fn unevenly_baked(facing: Int) -> Night {
+  var night = night_of([:margherita])
+  night.make(1)
+  set_down_at(edit night, Point(15, 10))
+  for _ in 0..facing { night.work(:turn(:clockwise)) }
+  for _ in 0..420 { night.tick() }
+  night
+}
+
+test "the close look's stars are those of the worst slice, whichever that is" {
+  expect render(unevenly_baked(each(0..8))).text().contains("now ★☆☆")
+}
+
+test "each number in the close look is colored by how far it is from the order" {
+  rows = render(unevenly_baked(0)).runs()
+  runs = rows[15..19].flat_map(row => row.filter(run => not run.text.is_blank()))
+  expect runs.size == 16
+  for run in runs {
+    shade = run.text.replace(".", "").to_int() else panic("it's a number")
+    expect run.style == labels.excess_style(shade - 55)
+  }
 }

@@ -37,6 +37,17 @@ test "a pizza whose guest is gone is a spare, and the oldest ticket for its reci
   expect pairs(night) == [(2, none), (3, none), (4, none), (5, none), (6, some(0)), (1, none)]
 }
 
+test "of two spares, a ticket adopts the older" {
+  var night = Night(guests_for([:funghi, :funghi]))
+  for spot in two_rows[..3] {
+    night.make(1)
+    set_down_at(edit night, spot)
+  }
+
+  night.tick()
+  expect pairs(night) == [(1, some(2)), (2, some(0))]
+}
+
 type Patience = Int where 1 <= it <= 40
 type Step = bake(TicketNumber) | bin(TicketNumber) | serve(TicketNumber, TicketNumber) | wait
 

@@ -234,6 +234,25 @@ test "during play, one q stops the clock and a second quits" {
   expect game.session.has_quit()
 }
 
+test "the paddle's keys leave the card up, and one q there doesn't quit" {
+  var game = three_tickets()
+  game.press("1")
+  game.bake_briefly()
+  game.press("1")
+  game.press("wasdWASDzxZXcb123456\x1b[A\x1b[B\x1b[C\x1b[D")
+  expect game.screen().contains("Ada's Margherita")
+
+  game.press("q")
+  expect game.screen().contains("HOW TO COOK") and not game.session.has_quit()
+}
+
+test "no key moves the clock" {
+  var game = three_tickets()
+  start = game.app.night.now
+  game.press("1WW{each("", " ", "c")}wasdWASDzxZXcb123456\r")
+  expect game.app.night.now == start
+}
+
 test "the last pizza is shown before the takings, and the next night has new guests" {
   var game = Game(App(Int.max_value()))
   game.press("\r")
