@@ -3,9 +3,21 @@
 ## Open questions about the spec
 - **How does the paddle get under a pizza, if it can't pass through one?** "Another pizza" is read as
   any but the one that the blade is under. So the empty blade slips under one pizza, and can't come
-  out of its far side, since the handle would then cross it.
+  out of its far side, since the handle would then cross it. It can slide beneath one from side to side,
+  handle and all. The stricter reading would make it back out the way that it came.
+- **Does the blade's rim count as the paddle?** Only its middle and the handle do. As drawn, the rim can
+  be a tile beneath another pizza's crust, or half a tile while it carries one by the edge. Counting it
+  would stop the blade from threading between two pizzas that sit side by side.
+- **May making a pizza fetch the paddle?** It jumps to the counter from wherever it is. The alternative
+  is to refuse until the player has steered it out, which would make nights slower.
 - **What does "lift" do?** It's read as the pizzaiolo's move of holding a pizza up in the dome, where
-  its top browns fast and its bottom not at all. A lifted pizza still can't pass over another.
+  its top browns fast and its bottom not at all. A lifted pizza still can't pass over another. It
+  can go through the mouth, though, and is "Up in the dome" even on the counter. It could be lowered there.
+- **Must the card stay up for a while?** Enter both serves and closes the card, so a doubled or held
+  Enter skips it, and it can't be brought back. It could close by another key, or only after a moment.
+- **Should a pizza change guests unannounced?** When a guest walks out, another ticket adopts their pizza
+  at once, even if it's charcoal, and a new guest may take their number. So a key that's pressed a moment
+  late serves somebody else. There could be a notice, and a ruined pizza could stay a spare.
 
 ## Rules that must always hold
 1. **Each slice cooks by itself.** Its top browns by how near it is to the flames, and its bottom by
@@ -39,5 +51,6 @@
 - A ticket keeps its pizza, made or adopted, until that leaves the oven or the player makes it another.
 - A pepperoni's top browns faster than a margherita's, and a funghi's more slowly.
 - Each night's first order is a golden margherita. The night ends when every guest is served or gone.
+- `?` shows the help too. While the terminal is too small, a single q quits.
 - The clock stops on every screen but the oven's, and while the terminal is too small.
 - Nothing is saved between runs.

@@ -8,7 +8,7 @@ doing it. Each pizza that you serve is shown slice by slice, top and bottom, aga
     tmp/main              # or, for the same guests each time: tmp/main --seed 3
 
 It needs a terminal of 80 by 24, and draws a larger oven on a larger one. With fewer than 256 colors,
-or with NO_COLOR set, each slice is drawn as a digit for its browning.
+or with NO_COLOR set, each slice is drawn as a digit for its browning, and cold stone as `.` or `:`.
 
 | Key | What it does |
 |-|-|
@@ -34,9 +34,9 @@ panic, and the rest of the game isn't. Every proof stops short of the keys, the 
   What a slice gains depends only on its own position, the heat of the stone there, the recipe and how
   high the pizza is held. Until it's charcoal, a top that's over the stone always browns, and so does
   a bottom that's resting on it. A bottom that's off the stone doesn't.
-- **What browns faster.** Of two like tops that are over the stone, the one nearer the fire browns no
-  slower, and nor does a bottom on hotter stone. In the same place, a pepperoni's top browns faster than
-  a margherita's, and a funghi's more slowly. By how much is only tested.
+- **What browns faster.** Of two like tops that are over the stone, the one nearer the tallest flames
+  browns no slower, and nor does a bottom on hotter stone. In the same place, a pepperoni's top browns
+  faster than a margherita's, and a funghi's more slowly. By how much is only tested.
 - **Browning never reverses.** A new pizza is raw, a tick makes no slice paler, and nothing else that
   the player does in a night changes a slice.
 - **A pizza leaves a cold patch.** A resting pizza takes heat from the tiles within its radius, down to
