@@ -150,9 +150,9 @@ pub proof fn no_step_carries_a_pizza_over_another(
 
   // Stewart's theorem gives the distance to a point between two others.
   prove x * x + y * y == span * (span - time) * a + span * time * b - time * (span - time) * step
-  prove span * (span - time) * (a - 36) >= 0
   prove span * time * (b - 36) >= 0
-  prove time * (span - time) * (2 - step) >= 0
+
+  // The step is nearest at half time, where it has lost half a square tile at most.
   prove (span - 2 * time) * (span - 2 * time) >= 0
 }
 

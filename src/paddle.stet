@@ -169,9 +169,6 @@ proof fn a_short_chord_stays_far_out(a: Int, b: Int, step: Int, tile: Int, time:
   claim 16 * (span * (span - time) * a + span * time * b - time * (span - time) * step)
     > 121 * tile * (span * span)
 
-  prove span * (span - time) * (a - 9 * tile) >= 0
-  prove time * (span - time) * (2 * tile - step) >= 0
-
   // The chord is nearest at half time, where it has lost half a square tile at most.
   prove (span - 2 * time) * (span - 2 * time) * tile >= 0
 }
