@@ -1,18 +1,6 @@
 # Notes
 
 ## Open questions about the spec
-- **How does the paddle get under a pizza, if it can't pass through one?** "Another pizza" is read as
-  any but the one that the blade is under. So the empty blade slips under one pizza, and can't come
-  out of its far side, since the handle would then cross it. It can slide beneath one from side to side,
-  handle and all. The stricter reading would make it back out the way that it came.
-- **Does the blade's rim count as the paddle?** Only its middle and the handle do. As drawn, the rim can
-  be a tile beneath another pizza's crust, or half a tile while it carries one by the edge. Counting it
-  would stop the blade from threading between two pizzas that sit side by side.
-- **May making a pizza fetch the paddle?** It jumps to the counter from wherever it is. The alternative
-  is to refuse until the player has steered it out, which would make nights slower.
-- **What does "lift" do?** It's read as the pizzaiolo's move of holding a pizza up in the dome, where
-  its top browns fast and its bottom not at all. A lifted pizza still can't pass over another. It
-  can go through the mouth, though, and is "Up in the dome" even on the counter. It could be lowered there.
 - **Must the card stay up for a while?** Enter both serves and closes the card, so a doubled or held
   Enter skips it, and it can't be brought back. It could close by another key, or only after a moment.
 - **Should a pizza change guests unannounced?** When a guest walks out, another ticket adopts their pizza
@@ -37,8 +25,12 @@
 ## Other rules
 - The player steers the blade, and the handle swings by itself to get around what's in front.
 - A pizza on the paddle glances off a curve or a corner, one tile aside for each one ahead.
-- The thin blade may brush beneath the edge of a crust without moving that pizza.
-- Making a pizza draws the empty paddle out at once, and the pizza starts in the middle of the mouth.
+- The empty blade may slip under one pizza, and slide beneath it from side to side, but can't come out
+  of its far side.
+- The blade's rim doesn't count as the paddle, so it may brush beneath a crust without moving that pizza.
+- Making a pizza fetches the paddle to the counter, and the pizza starts in the middle of the mouth.
+- Lifting is holding a pizza up in the dome. A lifted pizza can't pass over another, but may go through
+  the mouth. Once it's half way out, the panel says "Held high" in place of "Up in the dome".
 - A pizza on the paddle browns on top only, and doesn't cool the stone.
 - A pizza is set down only wholly on the stone, and served or binned only once it's half way out.
 - There are at most six pizzas, counting one on the paddle, and at most six tickets.
