@@ -4,7 +4,7 @@ import ./crowd { ticks_per_second }
 import ./labels { faint, plain, strong, tenths }
 import ./night { Night, max_tickets }
 import ./order { Order, Side }
-import ./oven { height_of }
+import ./oven { height_of, is_out }
 import ./pizza { Height, Pizza }
 import ./pizza_art
 import ./rail { Slip }
@@ -16,10 +16,11 @@ const hurry_ticks = 30 * ticks_per_second
 // Where each bearing's number goes, so that the numbers lie as the slices do in the oven.
 const ring = [(6, 0), (8, 1), (8, 2), (6, 3), (2, 3), (0, 2), (0, 1), (2, 0)]
 
-table describe(place: Height) -> Str {
-  :on_stone  => "On the stone"
-  :on_paddle => "On the paddle"
-  :in_dome   => "Up in the dome"
+table describe(place: Height, is_half_out: Bool) -> Str {
+  :on_stone  | _     => "On the stone"
+  :on_paddle | _     => "On the paddle"
+  :in_dome   | false => "Up in the dome"
+  :in_dome   | true  => "Held high"
 }
 
 fn draw_slip(edit frame: Frame, slip: Slip, is_touched: Bool) {
@@ -57,7 +58,7 @@ fn draw_ring(edit frame: Frame, column: Int, row: Int, pizza: Pizza, side: Side,
 fn draw_close_look(edit frame: Frame, row: Int, night: Night, index: Size) {
   pizza = night.oven.pizzas[index]
   order = rail.slip_for(night, pizza.id)?.order
-  frame.put(0, row, describe(height_of(index, night.oven.hold)), labels.heading)
+  frame.put(0, row, describe(height_of(index, night.oven.hold), is_out(pizza)), labels.heading)
   frame.put(
     17,
     row,

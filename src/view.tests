@@ -65,6 +65,21 @@ test "keys make, turn, lift and bin a pizza" {
   expect game.app.night.oven.pizzas.is_empty()
 }
 
+test "a lifted pizza is held high until it's more than half way in" {
+  (keys, label) = each(
+    ("", "Held high"),
+    ("www", "Held high"),
+    ("W", "Up in the dome"),
+    ("WW", "Up in the dome"),
+    ("WWSs", "Held high"),
+    ("c", "On the paddle"),
+  )
+
+  var game = three_tickets()
+  game.press("\rc{keys}")
+  expect game.screen().contains(label)
+}
+
 test "Enter makes the oldest new ticket, and serves the one that the pizza is for" {
   var game = three_tickets()
   game.press("\rWWW \r")
