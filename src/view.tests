@@ -148,6 +148,47 @@ test "a pizza that's served is shown, and the oven waits until it's been read" {
   expect game.screen().contains("★ 3   $20")
 }
 
+// Cooks README.md's first pizza with `--seed 3`, and serves it.
+fn rosas_card() -> Game {
+  var game = Game(App(3))
+  game.press("\r\r\rdWW ")
+  game.skip(21)
+  game.press("X")
+  game.skip(21)
+  game.press(" SS\r")
+  game
+}
+
+test "Enter and the numbers do nothing on the card, and Space closes it" {
+  var game = rosas_card()
+  served = game.app.night
+  for _ in 0..30 {
+    game.press("\r")
+    game.wait(100ms)
+  }
+
+  game.press("1")
+  card = game.screen()
+  expect card.contains("Rosa's Margherita") and card.contains("★★★  Perfetto!  $20")
+  expect card.lines()[23].trim() == "The clock has stopped. Press Space to carry on."
+
+  game.press(" ")
+  expect game.app.screen is :cooking and game.app.night == served
+}
+
+test "leaving the help that q showed on a card returns to that card" {
+  var game = rosas_card()
+  card = game.screen()
+  game.press("q")
+  expect game.screen().contains("HOW TO COOK")
+
+  game.press(each("\r", " ", "p", "\x1b"))
+  expect game.screen() == card
+
+  game.press(" ")
+  expect game.screen().contains("★ 3   $20")
+}
+
 fn guest_for(order: Order) -> Guest { Guest { order, patience: 6000, gap: 1 } }
 
 // Lets the oven cook without drawing every tick.
