@@ -302,6 +302,54 @@ test "the paddle's keys leave the card up, and one q there doesn't quit" {
   expect game.screen().contains("HOW TO COOK") and not game.session.has_quit()
 }
 
+type Printable = u8 where 32 <= it <= 126
+type Input = letter(Printable) | enter | space | q | escape | arrow | wait | shrink
+
+fn Game.give(edit self, input: Input) {
+  match input {
+    :letter(byte) => @press("{Char(byte)}")
+    :enter => @press("\r")
+    :space => @press(" ")
+    :q => @press("q")
+    :escape => @press("\x1b")
+    :arrow => @press("\x1b[A")
+    :wait => @wait(200ms)
+    :shrink => for size in [(40, 10), (80, 24)] {
+      @session.resize(size)
+      _ = @screen()
+    }
+  }
+}
+
+test "whatever is pressed, a card stays until Space closes it or the player quits" (
+  is_last_guest: Bool,
+  inputs: List<Input>,
+) {
+  var app = App(0)
+  app.open_for(guests_for([Recipe.funghi, :funghi][..if is_last_guest { 1 } else { 2 }]))
+  app.resume()
+  var game = Game(app)
+  game.press("1")
+  game.bake_briefly()
+  game.press("1")
+  (card, served) = (game.screen(), game.app.night)
+  expect card.contains("Ada's Funghi")
+
+  for input in inputs.first_items(12) {
+    was_on_card = game.screen() == card
+    game.give(input)
+    if game.session.has_quit() { return }
+
+    expect game.app.night == served
+    if was_on_card and input is :space | :letter(' ') {
+      expect game.screen().contains(if is_last_guest { "CLOSING TIME" } else { "p help" })
+      return
+    }
+
+    expect game.screen() == card or game.screen().contains("HOW TO COOK")
+  }
+}
+
 test "no key moves the clock" {
   var game = three_tickets()
   start = game.app.night.now
