@@ -1,8 +1,6 @@
 # Notes
 
 ## Open questions about the spec
-- **Must the card stay up for a while?** Enter both serves and closes the card, so a doubled or held
-  Enter skips it, and it can't be brought back. It could close by another key, or only after a moment.
 - **Should a pizza change guests unannounced?** When a guest walks out, another ticket adopts their pizza
   at once, even if it's charcoal, and a new guest may take their number. So a key that's pressed a moment
   late serves somebody else. There could be a notice, and a ruined pizza could stay a spare.
@@ -21,6 +19,7 @@
    stars add up in the same way.
 9. **Each pizza served is shown slice by slice,** top and bottom, against the order of the guest who
    got it.
+10. **The card for a pizza that I served stays** until I close it with Space, or quit.
 
 ## Other rules
 - The player steers the blade, and the handle swings by itself to get around what's in front.
@@ -43,6 +42,7 @@
 - A ticket keeps its pizza, made or adopted, until that leaves the oven or the player makes it another.
 - A pepperoni's top browns faster than a margherita's, and a funghi's more slowly.
 - Each night's first order is a golden margherita. The night ends when every guest is served or gone.
+- Enter and the numbers do nothing on the card. q shows the help there, and leaving it returns to the card.
 - `?` shows the help too. While the terminal is too small, a single q quits.
 - The clock stops on every screen but the oven's, and while the terminal is too small.
 - Nothing is saved between runs.

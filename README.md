@@ -13,7 +13,7 @@ or with NO_COLOR set, each slice is drawn as a digit for its browning, and cold 
 | Key | What it does |
 |-|-|
 | arrows, or w a s d | Move the paddle. With Shift it goes four times as far |
-| Space | Pick up the pizza over the blade, or set it down |
+| Space | Pick up the pizza over the blade, or set it down. On a served pizza's card, close it |
 | z x | Turn that pizza by a slice. With Shift it goes half way round |
 | c | Lift it into the dome, where only the top browns, or lower it |
 | Enter | Make the next pizza, or serve the one that you've brought out |

@@ -10,8 +10,8 @@ const notice_ticks = 3 * ticks_per_second
 
 data Notice { text: Text, until: Int }
 
-// The clock runs only while the player is cooking.
-pub type Screen = menu | help | cooking | served(Order, Pizza) | takings
+// The clock runs only while the player is cooking. The help holds the screen that it covers.
+pub type Screen = menu | help(Screen) | cooking | served(Order, Pizza) | takings
 
 pub type App {
   pub readonly screen: Screen = :menu,
@@ -54,12 +54,16 @@ pub fn App.open_for(edit self, guests: [Guest]) {
 
   @night = Night(guests)
   @last_notice = none
-  @screen = :help
+  @screen = :help(:cooking)
 }
 
-pub fn App.pause(edit self) { @screen = :help }
+pub fn App.pause(edit self) { @screen = :help(@screen) }
 
 pub fn App.resume(edit self) {
+  if @screen is :help(covered) { @screen = covered }
+}
+
+pub fn App.close_card(edit self) {
   @screen = if @night.is_over() { :takings } else { :cooking }
 }
 

@@ -142,7 +142,7 @@ test "a blundering cook gets to closing time, and the rail is always sound" {
     app.blunder(edit rng)
     expect has_sound_rail(app.night)
 
-    app.resume()
+    if app.screen is :served(_, _) { app.close_card() }
     for _ in 0..50 {
       if app.screen is :cooking { app.tick() }
     }

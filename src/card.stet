@@ -114,6 +114,6 @@ pub fn render(order: Order, pizza: Pizza, look: Look) -> Frame {
   put_centered(edit frame, 2, "\"{remark(order, pizza, verdict)}\"", plain)
   draw_side(edit frame, 2, look, order, pizza, :top)
   draw_side(edit frame, 2 + side_width, look, order, pizza, :bottom)
-  put_centered(edit frame, 23, "The clock has stopped. Press Enter to carry on.", labels.faint)
+  put_centered(edit frame, 23, "The clock has stopped. Press Space to carry on.", labels.faint)
   frame
 }

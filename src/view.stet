@@ -65,9 +65,9 @@ fn handle_events(edit app: App) {
       if is_any_pressed([:down, :char('s')]) { app.choose_crowd(1) }
       if ui.is_pressed(:enter) { app.open() }
     }
-    :help => if is_any_pressed([:enter, :char(' '), :char('p'), :escape]) { app.resume() }
+    :help(_) => if is_any_pressed([:enter, :char(' '), :char('p'), :escape]) { app.resume() }
     :cooking => cook(edit app)
-    :served(_, _) => if is_any_pressed([:enter, :char(' ')]) { app.resume() }
+    :served(_, _) => if ui.is_pressed(:char(' ')) { app.close_card() }
     :takings => if ui.is_pressed(:char('n')) { app.show_menu() }
   }
 }
@@ -75,7 +75,7 @@ fn handle_events(edit app: App) {
 fn render(app: App, look: Look, columns: Int, rows: Int) -> Frame {
   match app.screen {
     :menu => pages.menu(app.crowd, look)
-    :help => pages.help()
+    :help(_) => pages.help()
     :cooking => kitchen.render(app.night, app.notice(), look, columns, rows)
     :served(order, pizza) => card.render(order, pizza, look)
     :takings => pages.takings(app.night)

@@ -144,7 +144,7 @@ test "a pizza that's served is shown, and the oven waits until it's been read" {
   game.wait(1s)
   expect game.app.night == served
 
-  game.press("\r")
+  game.press(" ")
   expect game.screen().contains("★ 3   $20")
 }
 
@@ -223,7 +223,7 @@ test "guests who are served out of turn each get their own card, and the till ad
     expect lines[0] == heading and lines[1] == verdict
     expect lines[4].starts_with("TOP served        ordered {ordered}")
 
-    game.press("\r")
+    game.press(" ")
     if ticket != "4" { expect game.screen().contains(score) }
     game.skip(90)  // The cold patch recovers.
   }
@@ -359,17 +359,16 @@ test "no key moves the clock" {
 
 test "the last pizza is shown before the takings, and the next night has new guests" {
   var game = Game(App(Int.max_value()))
-  game.press("\r")
+  game.press("\r\r")
   for _ in 0..8 {
-    game.press("\r")
     game.wait(100ms)
     game.press("\r")
     game.bake_briefly()
     game.press("\r")
     expect game.screen().contains("Sent back")
+    game.press(" ")
   }
 
-  game.press("\r")
   expect game.screen().contains("$0 in the till, and 0 of 24 stars")
 
   guests = game.app.night.visits.map(visit => visit.guest)
