@@ -382,6 +382,95 @@ test "the night closes when its last guest walks out" {
   expect game.screen().contains("CLOSING TIME") and game.screen().count("walked out") == 3
 }
 
+// With `--seed 3` on Payday Friday, Rosa's pizza goes in at once and is left there.
+fn rosa_about_to_leave() -> Game {
+  var game = Game(App(3))
+  game.press("ss\r\r\rdWW ")
+  game.skip(129)
+  game.wait(900ms)
+  game
+}
+
+// What the rail says at this ticket's place.
+fn Game.slip(edit self, number: Int) -> Text {
+  @screen()
+    .lines()[number * 2 - 1..=number * 2]
+    .map(line => line.char_list()[min(55, line.char_count())..].map(char => "{char}").join(""))
+    .join("\n")
+}
+
+test "a walkout is shown for three seconds, and only then does a new guest get the number" {
+  var game = rosa_about_to_leave()
+  expect game.slip(1).starts_with("#1 Rosa  Margherita  0:01")
+
+  game.wait(100ms)
+  for _ in 0..30 {
+    game.press("ad1")
+    expect game.slip(1) == "#1 Rosa walked out\n"
+
+    screen = game.screen()
+    expect screen.contains("14 to come   1 walked out") and screen.contains("99--99")
+    expect screen.contains("Nobody is waiting on #1.")
+    game.wait(100ms)
+  }
+
+  expect game.app.night.now == 1330
+  expect game.slip(1).starts_with("#1 Jo ") and game.slip(1).contains("2:10")
+}
+
+test "a walkout's number says that nobody is waiting, whatever is on the paddle" {
+  var game = rosa_about_to_leave()
+  game.press(each("", " ", " SS", "2"))
+  game.wait(100ms)
+  game.press("1")
+  expect game.screen().contains("Nobody is waiting on #1.")
+}
+
+test "the pizza that a guest left is a spare for three seconds, but can be served by number" {
+  var guests = guests_for([:margherita, :margherita]), app = App(0)
+  guests[0].patience = 430
+  app.open_for(guests)
+  app.resume()
+  var game = Game(app)
+  game.press("\rdWW ")
+  game.skip(21)
+  game.press("X")
+  game.skip(21)
+  game.press(" SS")
+  game.wait(2s)  // Ada walks out half way through.
+
+  game.press("\r")
+  expect game.screen().contains("That pizza is a spare.") and game.app.night.dollars() == 0
+
+  if each(false, true) {
+    game.press("2")
+  } else {
+    game.wait(1900ms)
+    expect game.slip(2).ends_with("NEW")
+
+    game.wait(100ms)
+    expect not game.slip(2).ends_with("NEW")
+
+    game.press("\r")
+  }
+
+  expect game.screen().contains("Bea's Margherita") and game.screen().contains("★★★  Perfetto!")
+}
+
+test "when the only waiting guest walks out, the next comes at once with another number" {
+  var app = App(0)
+  app.open_for(guests_for([:funghi, :funghi]).map(guest => Guest { ..guest, gap: 9000 }))
+  app.resume()
+  var game = Game(app)
+  game.skip(60)
+  expect game.slip(1) == "#1 Ada walked out\n"
+  expect game.slip(2).starts_with("#2 Bea   Funghi      1:00")
+
+  // Nobody is left to come after Bea.
+  game.skip(60)
+  expect game.screen().contains("CLOSING TIME")
+}
+
 test "whatever is pressed, there's a screen to show and a key to press" (choices: List<u8>) {
   var game = three_tickets()
   game.press("\rWWW \rW")
