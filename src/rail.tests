@@ -87,3 +87,53 @@ test "a ticket keeps its pizza, whatever happens to the other tickets and pizzas
     expect has_kept_pizzas(night, before)
   }
 }
+
+// A night, and a record of its walkouts that's kept by watching the rail from outside.
+type Watch { night: Night, gone: List<(Slip, Int)> = [] }
+
+fn Watch.just_gone(self) -> List<Slip> {
+  @gone.filter(((_, time)) => @night.now - time < 30).map(((slip, _)) => slip)
+}
+
+fn Watch.has_passed_nothing_on(self) -> Bool {
+  @just_gone().all(left => slips(@night).all(slip => {
+    slip.number != left.number and (left.pizza_id is none or slip.pizza_id != left.pizza_id)
+  }))
+}
+
+fn Watch.wait(edit self, ticks: Int) {
+  for _ in 0..ticks {
+    due = slips(@night).filter(slip => slip.ticks_left == 1)
+    @night.tick()
+    for slip in due { @gone.push((slip, @night.now)) }
+    expect @has_passed_nothing_on()
+  }
+}
+
+test "for three seconds after any walkout, no ticket gets its number or its pizza" (
+  patience: [Patience; 7],
+  steps: List<Step>,
+) {
+  var guests = guests_for([Recipe.funghi; 7])
+  for index, edit guest in guests { guest.patience = 2 * patience[index] }
+  var watch = Watch { night: Night(guests) }
+
+  for step in steps.first_items(20) {
+    watch.wait(if step is :wait { 10 } else { 1 })
+    edit night = watch.night
+    if step is :bake(number) | :bin(number) | :serve(number, _) {
+      night.make(number) catch _ { continue }  // There's no such ticket, or no room.
+    }
+
+    match step {
+      :bake(_) => set_down_at(edit night, two_rows[night.oven.pizzas.size - 1])
+      :bin(_) => night.work(:bin)
+      :serve(_, number) => _ = night.serve(number) catch _ { night.work(:bin) }
+      :wait => {}
+    }
+
+    expect watch.has_passed_nothing_on()
+  }
+
+  while not watch.night.is_over() { watch.wait(1) }
+}
