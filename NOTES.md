@@ -1,9 +1,7 @@
 # Notes
 
 ## Open questions about the spec
-- **Should a pizza change guests unannounced?** When a guest walks out, another ticket adopts their pizza
-  at once, even if it's charcoal, and a new guest may take their number. So a key that's pressed a moment
-  late serves somebody else. There could be a notice, and a ruined pizza could stay a spare.
+- **May a ticket adopt charcoal?** The owner says that it mustn't, and that's yet to be mended.
 
 ## Rules that must always hold
 1. **Each slice cooks by itself.** Its top browns by how near it is to the flames, and its bottom by
@@ -20,6 +18,8 @@
 9. **Each pizza served is shown slice by slice,** top and bottom, against the order of the guest who
    got it.
 10. **The card for a pizza that I served stays** until I close it with Space, or quit.
+11. **For three seconds after a guest walks out, neither their number nor their pizza passes to another
+    guest,** unless I serve that pizza by another ticket's number.
 
 ## Other rules
 - The player steers the blade, and the handle swings by itself to get around what's in front.
@@ -35,7 +35,11 @@
 - There are at most six pizzas, counting one on the paddle, and at most six tickets.
 - A guest who finds no free ticket waits outside, and their patience starts when they get one. If
   nobody is waiting, the next guest comes at once.
-- A guest walks out when their time is up. One who sends a pizza back doesn't wait for another.
+- A guest walks out when their time is up, and is counted at once. One who sends a pizza back doesn't
+  wait for another.
+- For three seconds of the game's clock after each walkout, its place on the rail says who left, in the
+  warning color, and no key clears that. Its number isn't free, and pressing it says that nobody is
+  waiting on it. Its pizza is a spare that no ticket adopts, but can be binned or served by number.
 - A pizza may go to any ticket for its recipe. Another recipe is refused, and so is dough that has
   never been on the stone.
 - A pizza with no ticket is a spare, marked `--`, and the oldest ticket that needs its recipe adopts it.

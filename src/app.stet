@@ -93,6 +93,10 @@ pub fn App.work(edit self, move: Move) {
 }
 
 fn App.serve(edit self, number: TicketNumber) {
+  if rail.walkouts(@night).any(walkout => walkout.number == number) {
+    fail TicketError.no_such_ticket
+  }
+
   // One key both makes and serves, so pressing it twice would otherwise lose a customer.
   if @night.oven.held() is some(held) and held.is_dough() {
     return @tell("That's raw dough. Bake it on the stone first.")

@@ -42,7 +42,7 @@ test "Enter makes no second pizza for a ticket, and gives a spare to nobody" {
 
 test "Enter serves an adopted pizza to its own guest, though an older one has become a spare" {
   var guests = guests_for([Recipe.funghi; 5])
-  for index in 0..3 { guests[index].patience = 10 * (index + 1) }
+  for index in 0..3 { guests[index].patience = [10, 20, 80][index] }
   var app = cooking_for(guests)
   for _ in 0..4 { app.tick() }
   for spot in two_rows[..2] {
@@ -51,12 +51,12 @@ test "Enter serves an adopted pizza to its own guest, though an older one has be
   }
 
   // Ada and Bea walk out, so Carlo adopts the first pizza, and Dev the one over the blade.
-  while app.night.visits[1].status is not :walked_out { app.tick() }
+  while app.night.now < 60 { app.tick() }
   expect rail.slip_for(app.night, 1)?.order.customer == "Dev"
 
   // Carlo walks out too, while Dev's is being brought out.
   app.work(:pick_up_or_set_down)
-  while app.night.visits[2].status is not :walked_out { app.tick() }
+  while app.night.now < 120 { app.tick() }
   app.slide(:outward, 14)
   app.use_next_ticket()
   expect app.screen is :served(order, _) and order.customer == "Dev"
@@ -115,8 +115,16 @@ fn App.blunder(edit self, edit rng: random.Rng) {
   }
 }
 
+fn is_just_left(night: Night, pizza: Pizza) -> Bool {
+  night.visits.any(visit => {
+    visit.status is :walked_out(ticket)
+      and ticket.pizza_id == some(pizza.id)
+      and night.now - ticket.deadline < 30
+  })
+}
+
 // A pizza is meant for one ticket at most, of its own recipe, and none is left spare while a ticket
-// needs it.
+// needs it, unless its guest has only just walked out.
 fn has_sound_rail(night: Night) -> Bool {
   slips = rail.slips(night)
   pizzas = night.oven.pizzas
@@ -128,7 +136,8 @@ fn has_sound_rail(night: Night) -> Bool {
   }
 
   pizzas.all(pizza => match slips.count(slip => slip.pizza_id == some(pizza.id)) {
-    0 => not slips.any(slip => slip.pizza_id is none and slip.order.recipe == pizza.recipe)
+    0 => is_just_left(night, pizza)
+      or not slips.any(slip => slip.pizza_id is none and slip.order.recipe == pizza.recipe)
     1 => true
     else => false
   })

@@ -22,7 +22,7 @@ fn largest_scale(columns: Int, rows: Int) -> Int {
 
 fn draw_header(edit frame: Frame, night: Night) {
   expected = night.visits.count(visit => visit.status is :expected)
-  walked_out = night.visits.count(visit => visit.status is :walked_out)
+  walked_out = night.visits.count(visit => visit.status is :walked_out(_))
   score = "{expected} to come   {walked_out} walked out   ★ {night.stars()}   ${night.dollars()}"
   frame.put(0, 0, "SIX PIZZAS, ONE FIRE", labels.heading)
   frame.put(frame.columns - score.char_count(), 0, score, labels.strong)

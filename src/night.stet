@@ -1,5 +1,5 @@
 // One night's service: the guests, their tickets, and the oven that feeds them.
-import ./crowd { Guest }
+import ./crowd { Guest, ticks_per_second }
 import ./floor
 import ./order { Grade }
 import ./oven { Oven, Refusal }
@@ -9,11 +9,14 @@ import ./reach { Direction }
 pub const max_tickets = 6
 pub type TicketNumber = Int where 1 <= it <= max_tickets
 
+// How long a ticket stays on the rail after its guest has walked out.
+const walkout_ticks = 3 * ticks_per_second
+
 // `pizza_id` is the pizza that's meant for this ticket. That's only advice to the player, who may
 // serve a pizza to any ticket for its recipe.
 pub data Ticket { number: TicketNumber, deadline: Int, pizza_id: Size? = none }
 
-pub type Status = expected | waiting(Ticket) | served(Pizza) | walked_out
+pub type Status = expected | waiting(Ticket) | served(Pizza) | walked_out(Ticket)
 
 pub data Visit { guest: Guest, status: Status = :expected }
 
@@ -21,8 +24,13 @@ pub fn Visit.grade(self) -> Grade? {
   if @status is :served(pizza) { @guest.order.judge(pizza).grade } else { none }
 }
 
-fn Visit.pizza_id(self) -> Size? {
-  if @status is :waiting(ticket) { ticket.pizza_id } else { none }
+// While a ticket is on the rail, no other can take its number or adopt its pizza.
+pub fn Visit.ticket_on_rail(self, now: Int) -> Ticket? {
+  match @status {
+    :waiting(ticket) => ticket
+    :walked_out(ticket) if now < ticket.deadline + walkout_ticks => ticket
+    else => none
+  }
 }
 
 pub type TicketError = no_such_ticket | wrong_recipe(Recipe)
@@ -86,6 +94,10 @@ spec fn ticket_number(visit: Visit) -> Int? {
   if visit.status is :waiting(ticket) { some(ticket.number) } else { none }
 }
 
+spec fn Visit.pizza_id(self) -> Size? {
+  if @status is :waiting(ticket) { ticket.pizza_id } else { none }
+}
+
 // Nothing about the visit has changed, except perhaps which pizza is meant for it.
 spec fn is_undisturbed(visit: Visit, before: Visit) -> Bool {
   if visit.status is :waiting(ticket) and before.status is :waiting(was) {
@@ -102,7 +114,7 @@ spec fn keeps_pizza(visit: Visit, before: Visit, pizzas: [Pizza]) -> Bool {
 }
 
 // Each ticket that has no pizza in the oven, oldest first, adopts a spare of its recipe.
-fn adopt_spares(edit visits: [Visit], pizzas: [Pizza]) {
+fn adopt_spares(edit visits: [Visit], pizzas: [Pizza], now: Int) {
   claim every i, visit in old visits {
     is_undisturbed(visits[i], visit) and keeps_pizza(visits[i], visit, pizzas)
   }
@@ -112,7 +124,7 @@ fn adopt_spares(edit visits: [Visit], pizzas: [Pizza]) {
     if pizzas.any(pizza => some(pizza.id) == ticket.pizza_id) { continue }
     spare = pizzas.first_where(pizza => {
       pizza.recipe == visits[index].guest.order.recipe
-        and not visits.any(visit => visit.pizza_id() == some(pizza.id))
+        and not visits.any(visit => visit.ticket_on_rail(now)?.pizza_id == some(pizza.id))
     })
 
     visits[index].status = :waiting(Ticket { ..ticket, pizza_id: spare?.id })
@@ -137,7 +149,9 @@ pub fn Night.find_ticket(self, number: TicketNumber) -> Size? {
 
 fn Night.free_number(self) -> TicketNumber? {
   for number in 1..=max_tickets {
-    if @find_ticket(number) is none { return number }
+    if not @visits.any(visit => visit.ticket_on_rail(@now)?.number == some(number)) {
+      return number
+    }
   }
 
   none
@@ -167,9 +181,9 @@ spec fn may_follow(status: Status, before: Visit, now: Int) -> Bool {
     :waiting(ticket) => if now < ticket.deadline {
       is_undisturbed(Visit { ..before, status }, before)
     } else {
-      status is :walked_out
+      status == :walked_out(ticket)
     }
-    :served(_) | :walked_out => status == before.status
+    :served(_) | :walked_out(_) => status == before.status
   }
 }
 
@@ -180,11 +194,13 @@ pub fn Night.tick(edit self) {
   @now += 1
   @oven.tick()
   for edit visit in @visits {
-    if visit.status is :waiting(ticket) and @now >= ticket.deadline { visit.status = :walked_out }
+    if visit.status is :waiting(ticket) and @now >= ticket.deadline {
+      visit.status = :walked_out(ticket)
+    }
   }
 
   @take_next_order()
-  adopt_spares(edit @visits, @oven.pizzas)
+  adopt_spares(edit @visits, @oven.pizzas, @now)
 }
 
 // A slide that's blocked isn't a failure. The paddle just stays where it is.
@@ -198,7 +214,7 @@ pub fn Night.work(edit self, move: Move) {
     :turn(spin) => @oven.turn(spin)
     :bin => {
       _ = @oven.unload()
-      adopt_spares(edit @visits, @oven.pizzas)
+      adopt_spares(edit @visits, @oven.pizzas, @now)
     }
   }
 }
@@ -221,7 +237,7 @@ pub fn Night.make(edit self, number: TicketNumber) {
   index = @find_ticket(number) else fail TicketError.no_such_ticket
   id = @oven.load(@visits[index].guest.order.recipe)
   if edit @visits[index].status is :waiting(ticket) { ticket.pizza_id = id }
-  adopt_spares(edit @visits, @oven.pizzas)
+  adopt_spares(edit @visits, @oven.pizzas, @now)
 }
 
 // Gives the pizza on the paddle to any ticket for its recipe. Returns the index of that visit.
@@ -249,14 +265,14 @@ pub fn Night.serve(edit self, number: TicketNumber) -> Size {
   wanted = @visits[index].guest.order.recipe
   if held.recipe != wanted { fail TicketError.wrong_recipe(wanted) }
   @visits[index].status = :served(@oven.unload())
-  adopt_spares(edit @visits, @oven.pizzas)
+  adopt_spares(edit @visits, @oven.pizzas, @now)
   index
 }
 
 pub fn Night.is_over(self) -> Bool {
   claim result == not any visit in @visits { visit.status is :expected | :waiting(_) }
 
-  @visits.all(visit => visit.status is :served(_) | :walked_out)
+  @visits.all(visit => visit.status is :served(_) | :walked_out(_))
 }
 
 spec fn Visit.dollars_due(self) -> Int {

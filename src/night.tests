@@ -69,7 +69,7 @@ test "a guest walks out when their patience ends" {
   expect not night.is_over()
 
   night.tick()
-  expect night.visits[0].status is :walked_out and night.is_over() and night.dollars() == 0
+  expect night.visits[0].status is :walked_out(_) and night.is_over() and night.dollars() == 0
 }
 
 test "a seventh guest waits for a free ticket, and loses no patience until then" {
@@ -81,6 +81,23 @@ test "a seventh guest waits for a free ticket, and loses no patience until then"
   _ = night.serve(4)
   night.tick()
   expect night.visits[6].status == :waiting(Ticket { number: 4, deadline: night.now + 600 })
+}
+
+test "a guest waits outside while every number shows a walkout, and loses no patience" {
+  var night = night_of([Recipe.funghi; 7])
+  while night.now < 629 { night.tick() }
+  expect night.visits[6].status is :expected and not night.is_over()
+
+  night.tick()
+  expect night.visits[6].status == :waiting(Ticket { number: 1, deadline: 630 + 600 })
+}
+
+test "the pizza that a guest has just left can be binned" {
+  var night = night_of([:funghi, :funghi])
+  night.make(1)
+  while night.now < 600 { night.tick() }
+  night.work(:bin)
+  expect night.oven.pizzas.is_empty()
 }
 
 test "the next guest comes at once if nobody is waiting" {

@@ -78,6 +78,10 @@ pub fn render(night: Night) -> Frame {
     draw_slip(edit frame, slip, touched_id is not none and slip.pizza_id == touched_id)
   }
 
+  for walkout in rail.walkouts(night) {
+    frame.put(3, (walkout.number - 1) * 2, "{walkout.customer} walked out", labels.warning)
+  }
+
   divider = max_tickets * 2
   frame.put(0, divider, "─".repeat(width), faint)
   if oven.touched() is some(index) {

@@ -1,5 +1,5 @@
 import ./floor { Point }
-import ./helpers { night_of, set_down_at }
+import ./helpers { guests_for, night_of, set_down_at }
 
 test "the panel lists the tickets, and the slices as they lie in the oven" {
   var night = night_of([:margherita, :funghi])
@@ -33,6 +33,25 @@ test "the panel lists the tickets, and the slices as they lie in the oven" {
      wants 5.5    wants 5.5
     Stone at the blade: 329°C
     """
+}
+
+test "each walkout has its own three seconds on the rail, in the warning color" {
+  var guests = guests_for([:funghi, :funghi, :funghi])
+  (guests[0].patience, guests[2].patience) = (10, 18)
+  (ticks, expected) = each(
+    (9, List<Text>()),
+    (10, ["Ada walked out"]),
+    (20, ["Ada walked out", "Carlo walked out"]),
+    (39, ["Ada walked out", "Carlo walked out"]),
+    (40, ["Carlo walked out"]),
+    (49, ["Carlo walked out"]),
+    (50, []),
+  )
+
+  var night = Night(guests)
+  for _ in 0..ticks { night.tick() }
+  runs = render(night).runs().flat_map(row => row.filter(run => run.text.contains("walked out")))
+  expect runs.map(run => run.text) == expected and runs.all(run => run.style == labels.warning)
 }
 
 // A golden margherita after 42 seconds in one position. Its bottom is right, and its top is uneven.

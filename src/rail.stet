@@ -17,6 +17,17 @@ pub fn slips(night: Night) -> List<Slip> {
   })
 }
 
+pub data Walkout { number: TicketNumber, customer: Text }
+
+// The guests who have only just walked out, and so still have a place on the rail.
+pub fn walkouts(night: Night) -> List<Walkout> {
+  night.visits.filter_map(visit => {
+    if visit.status is not :walked_out(_) { return none }
+    ticket = try visit.ticket_on_rail(night.now)
+    Walkout { number: ticket.number, customer: visit.guest.order.customer }
+  })
+}
+
 // Returns none for a pizza that nobody is waiting for.
 pub fn slip_for(night: Night, pizza_id: Size) -> Slip? {
   slips(night).first_where(slip => slip.pizza_id == some(pizza_id))

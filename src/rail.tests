@@ -29,9 +29,12 @@ test "a ticket whose pizza was binned needs another" {
 }
 
 test "a pizza whose guest is gone is a spare, and the oldest ticket for its recipe adopts it" {
-  var night = night_of([:funghi, :pepperoni, :pepperoni, :pepperoni, :pepperoni, :funghi, :funghi])
+  var guests =
+    guests_for([:funghi, :pepperoni, :pepperoni, :pepperoni, :pepperoni, :funghi, :funghi])
+  guests[0].patience = 100
+  var night = Night(guests)
   night.make(1)
-  while night.visits[0].status is not :walked_out { night.tick() }
+  for _ in 0..130 { night.tick() }
 
   // The newest guest has taken over number 1.
   expect pairs(night) == [(2, none), (3, none), (4, none), (5, none), (6, some(0)), (1, none)]
@@ -107,6 +110,8 @@ fn Watch.wait(edit self, ticks: Int) {
     @night.tick()
     for slip in due { @gone.push((slip, @night.now)) }
     expect @has_passed_nothing_on()
+    expect Set.of(walkouts(@night)) == Set.of(@just_gone()
+      .map(slip => Walkout { number: slip.number, customer: slip.order.customer }))
   }
 }
 
