@@ -1,6 +1,8 @@
 import ./crowd { Crowd }
+import ./floor { Point }
 import ./helpers { guests_for, night_of, set_down_at, two_rows }
 import ./order { Doneness, Order, Side }
+import ./pizza { Slice, slice_count }
 
 test "a pizza that's served can't be served again, nor its ticket filled again" {
   var night = night_of([:funghi, :funghi])
@@ -129,6 +131,39 @@ test "orders pile up to a full rail, and a night ends even if nobody cooks" {
   }
 
   expect most_waiting == 6
+}
+
+fn waiting_for_funghi(number: TicketNumber, top: Doneness, bottom: Doneness) -> Visit {
+  order = Order { customer: "Ada", recipe: :funghi, top, bottom }
+  Visit {
+    guest: Guest { order, patience: 600, gap: 1 },
+    status: :waiting(Ticket { number, deadline: 600 }),
+  }
+}
+
+// A pale funghi, but for one slice.
+fn funghi_with(id: Size, index: Size, slice: Slice) -> Pizza {
+  var slices = [Slice { top: 20_000, bottom: 20_000 }; slice_count]
+  slices[index] = slice
+  Pizza { id, recipe: :funghi, center: Point(14, 8), slices }
+}
+
+fn has_pizza(visit: Visit, id: Size?) -> Bool {
+  visit.status is :waiting(ticket) and ticket.pizza_id == id
+}
+
+test "a spare goes to the oldest ticket for which it isn't too dark" {
+  (top, older, newer) = each(
+    (79_000, some(0), none),
+    (79_999, some(0), none),
+    (80_000, none, some(0)),
+    (94_999, none, some(0)),
+    (95_000, none, none),
+  )
+
+  var visits = [waiting_for_funghi(2, :golden, :golden), waiting_for_funghi(1, :charred, :golden)]
+  adopt_spares(edit visits, [funghi_with(0, 5, Slice { top, bottom: 20_000 })], 0)
+  expect has_pizza(visits[0], older) and has_pizza(visits[1], newer)
 }
 
 // Turns the only pizza once a second, until some slice has this side as ordered.

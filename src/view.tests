@@ -418,6 +418,13 @@ test "a walkout is shown for three seconds, and only then does a new guest get t
   expect game.slip(1).starts_with("#1 Jo ") and game.slip(1).contains("2:10")
 }
 
+test "a ticket stays NEW when the only spare is charcoal" {
+  var game = rosa_about_to_leave()
+  game.wait(5100ms)
+  expect game.slip(5).starts_with("#5 Mina ") and game.slip(5).ends_with("NEW")
+  expect game.screen().contains("99--99")
+}
+
 test "a walkout's number says that nobody is waiting, whatever is on the paddle" {
   var game = rosa_about_to_leave()
   game.press(each("", " ", " SS", "2"))
