@@ -83,6 +83,11 @@ pub type Night {
     every i, visit in old @visits { keeps_pizza(@visits[i], visit, @oven.pizzas) }
   }
 
+  // No ticket is given a pizza that's already too dark to earn it a star.
+  claim every method {
+    every i, visit in old @visits { gains_nothing_burnt(@visits[i], visit, @oven.pizzas) }
+  }
+
   // Making, moving and serving pizzas take no time, and leave every slice and cold patch alone.
   claim every method except [tick] { @now == old @now and @oven.has_not_cooked_since(old @oven) }
 
@@ -110,6 +115,12 @@ spec fn is_undisturbed(visit: Visit, before: Visit) -> Bool {
 spec fn keeps_pizza(visit: Visit, before: Visit, pizzas: [Pizza]) -> Bool {
   visit.status is not :waiting(_) or every pizza in pizzas {
     if before.pizza_id() == some(pizza.id) { visit.pizza_id() == some(pizza.id) }
+  }
+}
+
+spec fn gains_nothing_burnt(visit: Visit, before: Visit, pizzas: [Pizza]) -> Bool {
+  visit.pizza_id() == before.pizza_id() or every pizza in pizzas {
+    if visit.pizza_id() == some(pizza.id) { visit.guest.order.may_yet_earn_a_star(pizza) }
   }
 }
 

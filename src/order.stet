@@ -86,6 +86,15 @@ pub spec fn Order.dollars_due(self, pizza: Pizza) -> Int {
   }
 }
 
+// It would earn a star if every side that's too pale were browned as ordered.
+pub spec fn Order.may_yet_earn_a_star(self, pizza: Pizza) -> Bool {
+  every slice in pizza.slices {
+    top = max(slice.top, @top.browning())
+    bottom = max(slice.bottom, @bottom.browning())
+    stars_for(self, Slice { top, bottom }) >= 1
+  }
+}
+
 pub fn Order.judge(self, pizza: Pizza) -> Verdict {
   claim never panics
   claim result.grade.stars == @stars_due(pizza) and result.grade.dollars == @dollars_due(pizza)
