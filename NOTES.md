@@ -1,7 +1,7 @@
 # Notes
 
 ## Open questions about the spec
-- **May a ticket adopt charcoal?** The owner says that it mustn't, and that's yet to be mended.
+None.
 
 ## Rules that must always hold
 1. **Each slice cooks by itself.** Its top browns by how near it is to the flames, and its bottom by
@@ -20,6 +20,7 @@
 10. **The card for a pizza that I served stays** until I close it with Space, or quit.
 11. **For three seconds after a guest walks out, neither their number nor their pizza passes to another
     guest,** unless I serve that pizza by another ticket's number.
+12. **No ticket adopts a pizza that's already too dark to earn it a star.**
 
 ## Other rules
 - The player steers the blade, and the handle swings by itself to get around what's in front.
@@ -42,8 +43,11 @@
   waiting on it. Its pizza is a spare that no ticket adopts, but can be binned or served by number.
 - A pizza may go to any ticket for its recipe. Another recipe is refused, and so is dough that has
   never been on the stone.
-- A pizza with no ticket is a spare, marked `--`, and the oldest ticket that needs its recipe adopts it.
-- A ticket keeps its pizza, made or adopted, until that leaves the oven or the player makes it another.
+- A pizza with no ticket is a spare, marked `--`. Oldest first, each ticket that needs a pizza adopts
+  the oldest spare of its recipe with no slice, top or bottom, more than 2.4 darker than ordered. Too
+  pale is no bar, and a burnt spare can still be served by a ticket's number.
+- A ticket keeps its pizza, made or adopted, until that leaves the oven or the player makes it another,
+  even if it burns.
 - A pepperoni's top browns faster than a margherita's, and a funghi's more slowly.
 - Each night's first order is a golden margherita. The night ends when every guest is served or gone.
 - Enter and the numbers do nothing on the card. q shows the help there, and leaving it returns to the card.

@@ -97,6 +97,11 @@ fn App.fetch(edit self, pizza: Pizza) {
   if @night.oven.hold is none { @work(:pick_up_or_set_down) }
   @come_out()
   @use_next_ticket()
+
+  // Enter serves no spare, so that takes a number.
+  held = @night.oven.held() else return
+  slip = rail.slips(@night).first_where(open => open.order.recipe == held.recipe) else return
+  @use_ticket(slip.number)
 }
 
 fn App.blunder(edit self, edit rng: random.Rng) {
@@ -124,7 +129,7 @@ fn is_just_left(night: Night, pizza: Pizza) -> Bool {
 }
 
 // A pizza is meant for one ticket at most, of its own recipe, and none is left spare while a ticket
-// needs it, unless its guest has only just walked out.
+// could use it, unless its guest has only just walked out.
 fn has_sound_rail(night: Night) -> Bool {
   slips = rail.slips(night)
   pizzas = night.oven.pizzas
@@ -137,7 +142,11 @@ fn has_sound_rail(night: Night) -> Bool {
 
   pizzas.all(pizza => match slips.count(slip => slip.pizza_id == some(pizza.id)) {
     0 => is_just_left(night, pizza)
-      or not slips.any(slip => slip.pizza_id is none and slip.order.recipe == pizza.recipe)
+      or not slips.any(
+        slip => slip.pizza_id is none
+          and slip.order.recipe == pizza.recipe
+          and not slip.order.is_too_dark(pizza)
+      )
     1 => true
     else => false
   })

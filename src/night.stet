@@ -124,17 +124,26 @@ spec fn gains_nothing_burnt(visit: Visit, before: Visit, pizzas: [Pizza]) -> Boo
   }
 }
 
-// Each ticket that has no pizza in the oven, oldest first, adopts a spare of its recipe.
+// Each ticket that has no pizza in the oven, oldest first, adopts the oldest spare of its recipe
+// that isn't too dark for it.
 fn adopt_spares(edit visits: [Visit], pizzas: [Pizza], now: Int) {
+  proved require every j, pizza in pizzas {
+    every i in 0..j { pizzas[i].id < pizza.id }
+  }
+
   claim every i, visit in old visits {
-    is_undisturbed(visits[i], visit) and keeps_pizza(visits[i], visit, pizzas)
+    is_undisturbed(visits[i], visit)
+      and keeps_pizza(visits[i], visit, pizzas)
+      and gains_nothing_burnt(visits[i], visit, pizzas)
   }
 
   for index in 0..visits.size {
     :waiting(ticket) = visits[index].status else continue
     if pizzas.any(pizza => some(pizza.id) == ticket.pizza_id) { continue }
+    order = visits[index].guest.order
     spare = pizzas.first_where(pizza => {
-      pizza.recipe == visits[index].guest.order.recipe
+      pizza.recipe == order.recipe
+        and not order.is_too_dark(pizza)
         and not visits.any(visit => visit.ticket_on_rail(now)?.pizza_id == some(pizza.id))
     })
 

@@ -166,6 +166,51 @@ test "a spare goes to the oldest ticket for which it isn't too dark" {
   expect has_pizza(visits[0], older) and has_pizza(visits[1], newer)
 }
 
+test "a ticket passes over an older spare with one side of one slice too dark" {
+  (index, ordered, side) = (each(0..slice_count), each(Doneness.all), each(Side.all))
+  limit = ordered.browning() + 24_999
+  (visit, too_dark, darkest) = match side {
+    :top =>
+      (waiting_for_funghi(1, ordered, :golden), Slice { top: limit + 1 }, Slice { top: limit })
+    :bottom => (
+      waiting_for_funghi(1, :golden, ordered),
+      Slice { bottom: limit + 1 },
+      Slice { bottom: limit },
+    )
+  }
+
+  var visits = [visit]
+  pizzas = [
+    funghi_with(0, index, too_dark),
+    funghi_with(1, index, darkest),
+    funghi_with(2, index, Slice {}),
+  ]
+  adopt_spares(edit visits, pizzas, 0)
+  expect has_pizza(visits[0], 1)
+}
+
+test "a ticket keeps a pizza that burns after it's adopted, and a burnt spare can be served" {
+  var night = Night(guests_for([Recipe.funghi; 3]).map(guest => Guest { ..guest, patience: 6000 }))
+  night.tick()
+  night.make(1)
+  set_down_at(edit night, Point(8, 8))
+  night.make(1)
+  set_down_at(edit night, Point(14, 10))
+  for _ in 0..1500 { night.tick() }
+  expect night.oven.pizzas.all(pizza => night.visits[1].guest.order.is_too_dark(pizza))
+  expect has_pizza(night.visits[1], 0)
+
+  // Ada is made another, so the pizza at the mouth becomes a spare.
+  night.make(1)
+  night.work(:bin)
+  expect has_pizza(night.visits[0], none) and has_pizza(night.visits[2], none)
+
+  for _ in 0..8 { night.work(:slide(:inward)) }
+  night.work(:pick_up_or_set_down)
+  for _ in 0..8 { night.work(:slide(:outward)) }
+  expect night.serve(3) == 2 and night.visits[2].grade() == :sent_back
+}
+
 // Turns the only pizza once a second, until some slice has this side as ordered.
 fn turn_until_done(edit night: Night, order: Order, side: Side) {
   while night.oven.pizzas[0].slices.all(slice => order.excess(slice, side) < 0) {

@@ -95,6 +95,15 @@ pub spec fn Order.may_yet_earn_a_star(self, pizza: Pizza) -> Bool {
   }
 }
 
+// Browning never reverses, so nothing that the cook does could then earn a star.
+pub fn Order.is_too_dark(self, pizza: Pizza) -> Bool {
+  claim result == not @may_yet_earn_a_star(pizza)
+
+  pizza.slices.any(
+    slice => grade_of(max(@excess(slice, :top), @excess(slice, :bottom))) is :sent_back
+  )
+}
+
 pub fn Order.judge(self, pizza: Pizza) -> Verdict {
   claim never panics
   claim result.grade.stars == @stars_due(pizza) and result.grade.dollars == @dollars_due(pizza)
