@@ -24,6 +24,9 @@ or with NO_COLOR set, each slice is drawn as a digit for its browning, and cold 
 Browning runs from 0.0 to 9.9. A pizza earns three stars and $20 if its worst slice is within 0.7 of
 the order on both sides, two and $14 within 1.4, and one and $8 within 2.4. Otherwise it's sent back.
 
+A guest whose time runs out walks out, and the rail says so for three seconds. Their pizza is a spare,
+marked `--`. After those seconds, a NEW ticket for its recipe adopts it, unless it's too dark for them.
+
 Press Enter twice to get to the oven. For your first pizza, press Enter, `d`, `W` twice and Space.
 After 21 seconds press `X`. After 21 more, press Space, `S` twice and Enter.
 
@@ -55,6 +58,9 @@ panic, and the rest of the game isn't. Every proof stops short of the keys, the 
 - **No pizza is served to two guests,** and an order that's been filled stays filled. A guest gets the
   pizza that was on the paddle. It has the recipe that they ordered, and isn't raw dough.
 - **A waiting guest's ticket keeps its pizza** while that's in the oven, unless you make them another.
+  No two tickets share a pizza.
+- **No ticket adopts a pizza that's already too dark to earn it a star.**
+- **For three seconds after a guest's time runs out, no other ticket has their number or their pizza.**
 - **A pizza's stars are those of its worst slice,** and it pays the price above, which is nothing if any
   slice is raw or charcoal. The night's dollars and stars are the sums for the pizzas that were served.
 - **Serving a guest brings up the card for their pizza and their order.** What the card draws from those
@@ -74,7 +80,8 @@ keep the rules above.
 - That the paddle can get where it should.
 - That six pizzas fit, and that every possible order can be cooked to three stars in an empty oven.
 - What guests order, when they arrive and how patient they are.
-- Which pizza a ticket gets in the first place, that no two tickets share one, and that Enter serves it
-  to that ticket.
+- That a ticket adopts a spare when it can, and which one. That Enter serves a pizza to its own ticket,
+  and a spare to nobody.
+- That the rail says who walked out, and that their number and pizza are free after the three seconds.
 - The card: each slice on its four plates, in color and in digits, and each slice's row against the order.
 - The other screens, the keys, and when the clock runs.

@@ -54,11 +54,13 @@ pub type Night {
     if served_id(visit) is some(id) { @oven.is_rid_of(id) }
   }
 
-  // No two waiting guests have the same ticket number, so six wait at most.
+  // No two guests have the same ticket number or the same pizza, so six wait at most. A guest still
+  // has both for three seconds after walking out.
   claim every j in 0..@visits.size {
-    every i in 0..j {
-      ticket_number(@visits[i]) is none or ticket_number(@visits[i]) != ticket_number(@visits[j])
-    }
+    every i in 0..j { share_nothing(@visits[i], @visits[j], @now) }
+  }
+  claim every visit in @visits {
+    if recent_ticket(visit, @now)?.pizza_id is some(id) { id < @oven.next_id }
   }
 
   // An order that's been filled stays filled, by the same pizza.
@@ -97,6 +99,17 @@ spec fn served_id(visit: Visit) -> Int? {
 
 spec fn ticket_number(visit: Visit) -> Int? {
   if visit.status is :waiting(ticket) { some(ticket.number) } else { none }
+}
+
+spec fn recent_ticket(visit: Visit, now: Int) -> Ticket? {
+  if visit.status is :walked_out(ticket) and now - ticket.deadline < 30 { return ticket }
+  if visit.status is :waiting(ticket) { ticket } else { none }
+}
+
+spec fn share_nothing(a: Visit, b: Visit, now: Int) -> Bool {
+  first = recent_ticket(a, now) else return true
+  second = recent_ticket(b, now) else return true
+  first.number != second.number and (first.pizza_id is none or first.pizza_id != second.pizza_id)
 }
 
 spec fn Visit.pizza_id(self) -> Size? {
