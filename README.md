@@ -32,7 +32,8 @@ After 21 seconds press `X`. After 21 more, press Space, `S` twice and Enter.
 
 ## What's proved
 These hold for calls that return. The oven's cooking and the grading of a pizza are proved never to
-panic, and the rest of the game isn't. Every proof stops short of the keys, the timer and the drawing.
+panic, and the rest of the game isn't. Every proof stops short of the timer and the drawing, and all but
+the card's stop short of the keys.
 - **Each slice cooks by itself.** Each tick of the game bakes every pizza once, however many there are.
   What a slice gains depends only on its own position, the heat of the stone there, the recipe and how
   high the pizza is held. Until it's charcoal, a top that's over the stone always browns, and so does
@@ -65,6 +66,7 @@ panic, and the rest of the game isn't. Every proof stops short of the keys, the 
   slice is raw or charcoal. The night's dollars and stars are the sums for the pizzas that were served.
 - **Serving a guest brings up the card for their pizza and their order.** What the card draws from those
   is only tested.
+- **No key but Space closes the card,** short of quitting. Leaving the help that covers it returns to it.
 - **A guest's patience starts with their ticket,** whose number no other waiting guest has. Unless
   they're served, they walk out just when it ends. A tick closes the night just when every guest is
   served or gone.
@@ -84,4 +86,4 @@ keep the rules above.
   and a spare to nobody.
 - That the rail says who walked out, and that their number and pizza are free after the three seconds.
 - The card: each slice on its four plates, in color and in digits, and each slice's row against the order.
-- The other screens, the keys, and when the clock runs.
+- The other screens, the rest of what the keys do, and when the clock runs.

@@ -54,6 +54,14 @@ fn cook(edit app: App) {
 }
 
 fn handle_events(edit app: App) {
+  // Only Space closes a card. The help may cover it, and then leads back to it.
+  spec was = old app.screen
+  claim if was is :served(_, _) {
+    app.screen == was or app.screen == :help(was) or ui.is_pressed(:char(' ')) returned true
+  }
+
+  claim if was is :help(covered) { app.screen == was or app.screen == covered }
+
   // q is beside the keys that move the paddle, so during play it takes two to quit.
   if ui.is_pressed(:char('q')) {
     if app.screen is :cooking | :served(_, _) { app.pause() } else { ui.quit() }
