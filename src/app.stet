@@ -93,6 +93,7 @@ pub fn App.work(edit self, move: Move) {
 }
 
 fn App.serve(edit self, number: TicketNumber) {
+  // That the guest has just gone matters more than what's on the paddle, even if it's dough.
   if rail.walkouts(@night).any(walkout => walkout.number == number) {
     fail TicketError.no_such_ticket
   }
