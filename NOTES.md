@@ -4,8 +4,8 @@
 None.
 
 ## Rules that must always hold
-1. **Each slice cooks by itself.** Its top browns by how near it is to the flames, and its bottom by
-   the heat of the stone beneath it, however many pizzas are in the oven.
+1. **Each slice cooks by itself.** Its top browns by how near it is to the flames and how strong they
+   are, and its bottom by the heat of the stone beneath it, however many pizzas are in the oven.
 2. **Browning never reverses,** whatever I do with a pizza.
 3. **A pizza leaves a cold patch.** The stone under it loses heat, and no other stone does. Only
    time warms it again, and nothing that I do.
@@ -21,6 +21,10 @@ None.
 11. **For three seconds after a guest walks out, neither their number nor their pizza passes to another
     guest,** unless I serve that pizza by another ticket's number.
 12. **No ticket adopts a pizza that's already too dark to earn it a star.**
+13. **The fire grows only by a log that I carry to it.** Each of the night's six logs is on the pile, on
+    the paddle or has gone on the fire, once.
+14. **A log never passes through a pizza.**
+15. **Fetching or feeding a log changes no slice and warms no stone.** Only time does that.
 
 ## Other rules
 - The player steers the blade, and the handle swings by itself to get around what's in front.
@@ -33,6 +37,22 @@ None.
   the mouth. Once it's half way out, the panel says "Held high" in place of "Up in the dome".
 - A pizza on the paddle browns on top only, and doesn't cool the stone.
 - A pizza is set down only wholly on the stone, and served or binned only once it's half way out.
+- A tick cooks at the strength that the fire had as it began, so a log gives its heat for all 90 seconds.
+- Over embers, every order can still be cooked to three stars in an empty oven.
+- `f` fetches the paddle to the counter, even when the oven is full. It's refused, and nothing moves,
+  with a pizza on the paddle ("Set that pizza down first."), or else with none on the pile ("The
+  woodpile is empty.").
+- A paddle with a log moves as an empty one does, so it doesn't glance off anything, but the middle of
+  its blade stays three tiles from every pizza's. The log's ends, like the blade's rim, don't count, and
+  are drawn over a crust that they brush. A log doesn't burn on the paddle.
+- With a log on the paddle, `f`, Enter, the numbers, `z`, `x` and `c` only say "There's a log on the
+  paddle.", before any other refusal. `b` returns it to the pile from the mouth or the counter.
+- Space feeds the fire when the middle of the blade is within two tiles, in a straight line, of any tile
+  of the fire, and the paddle stays there. Farther off it says "Take the log to the fire, on the left.",
+  even if three are burning, and otherwise "The fire is full." Either way the log stays on the paddle.
+- The woodpile is in nobody's way: the paddle and its pizza pass over it.
+- While a log is carried, the hint says what to do with it. Over embers, with logs on the pile and no
+  pizza over the blade, it says to press `f`, even if a ticket is NEW.
 - There are at most six pizzas, counting one on the paddle, and at most six tickets.
 - A guest who finds no free ticket waits outside, and their patience starts when they get one. If
   nobody is waiting, the next guest comes at once.
@@ -46,10 +66,12 @@ None.
 - A pizza with no ticket is a spare, marked `--`. Oldest first, each ticket that needs a pizza adopts
   the oldest spare of its recipe with no slice, top or bottom, more than 2.4 darker than ordered. Too
   pale is no bar, and a burnt spare can still be served by a ticket's number.
+- The hint says to bin a spare that's too dark for any order, which is one with a top or a bottom of 9.5.
 - A ticket keeps its pizza, made or adopted, until that leaves the oven or the player makes it another,
   even if it burns.
 - A pepperoni's top browns faster than a margherita's, and a funghi's more slowly.
 - Each night's first order is a golden margherita. The night ends when every guest is served or gone.
+- A card marks its worst slice, unless it has three stars.
 - Enter and the numbers do nothing on the card. q shows the help there, and leaving it returns to the card.
 - `?` shows the help too. While the terminal is too small, a single q quits.
 - The clock stops on every screen but the oven's, and while the terminal is too small.
