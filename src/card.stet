@@ -88,13 +88,14 @@ fn draw_side(edit frame: Frame, column: Int, look: Look, order: Order, pizza: Pi
   // Without colors a pizza is drawn in digits, which the slices' numbers would be lost among.
   if look is :colors { number_slices(edit frame, column, pizza, side) }
 
-  worst = order.judge(pizza).worst_slice
+  verdict = order.judge(pizza)
+  worst: Size? = if verdict.grade is :perfect { none } else { verdict.worst_slice }
   for index, slice in pizza.slices {
     (row, shade, excess) = (first_slice_row + index, side.shade(slice), order.excess(slice, side))
     sign = if excess < 0 { "-" } else { "+" }
     frame.put(column, row, "{index + 1} {gauge(shade, wanted.shade)} {tenths(shade)}", plain)
     frame.put(column + 27, row, "{sign}{tenths(excess.abs())}", labels.excess_style(excess))
-    if index == worst and side == order.worse_side(slice) {
+    if some(index) == worst and side == order.worse_side(slice) {
       frame.put(column + 32, row, "worst", labels.warning)
     }
   }

@@ -129,7 +129,16 @@ test "any pizza's plates and rows show each slice against any order" (
     }
   }
 
-  expect marked_worst.size == 1 and marked_worst.first() == misses.max()
+  largest = misses.max() else panic("a pizza has slices")
+  expect marked_worst == if largest <= 7 { List<Int>() } else { [largest] }
+}
+
+test "a three-star card marks no slice as the worst, and any other marks one" {
+  (miss, marks) = each((0, 0), (7, 0), (8, 1), (15, 1), (25, 1))
+  order = order_for(:golden, :golden)
+  var pizza = as_ordered(uneven_pizza(0), order)
+  pizza.slices[4].bottom += each(-1000, 1000) * miss
+  expect render(order, pizza, each(Look.all)).text().count("worst") == marks
 }
 
 // What's said of a golden pizza whose fifth slice came out like this.

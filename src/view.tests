@@ -159,6 +159,12 @@ fn rosas_card() -> Game {
   game
 }
 
+test "README.md's first pizza earns three stars, and no slice is called the worst" {
+  var game = rosas_card()
+  card = game.screen()
+  expect card.contains("★★★  Perfetto!  $20") and not card.contains("worst")
+}
+
 test "Enter and the numbers do nothing on the card, and Space closes it" {
   var game = rosas_card()
   served = game.app.night
