@@ -1,6 +1,6 @@
 // One line of advice on what to do next.
 import ./night { Night }
-import ./order { Order, Side, grade_of }
+import ./order { Order, Side, grade_of, is_too_dark_for_anyone }
 import ./oven { capacity, height_of, is_out }
 import ./pizza { Height, Pizza }
 import ./rail
@@ -27,6 +27,14 @@ table advice(top: Progress, bottom: Progress, height: Height) -> Str {
   _           | _           | _         => "Set it on hot stone with Space to cook the bottom."
 }
 
+fn spare_advice(pizza: Pizza) -> Text {
+  if is_too_dark_for_anyone(pizza) {
+    return "This one is a spare, and too dark for any order. Bring it out and bin it."
+  }
+
+  "This one is a spare. Bring it out and bin it, or keep it for a later ticket."
+}
+
 pub fn hint(night: Night) -> Text {
   index = night.oven.touched() else {
     if rail.slips(night).any(slip => slip.pizza_id is none) {
@@ -41,8 +49,7 @@ pub fn hint(night: Night) -> Text {
   }
 
   pizza = night.oven.pizzas[index]
-  slip = rail.slip_for(night, pizza.id)
-    else return "This one is a spare. Bring it out and bin it, or keep it for a later ticket."
+  slip = rail.slip_for(night, pizza.id) else return spare_advice(pizza)
   if is_out(pizza) {
     if pizza.is_dough() { return "Push it into the oven with ↑." }
     return "Press Enter to serve {slip.order.customer}, or b to bin it."

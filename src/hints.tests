@@ -1,6 +1,6 @@
 import ./floor { Point }
-import ./helpers { night_of, set_down_at, two_rows }
-import ./pizza { Recipe }
+import ./helpers { guests_for, night_of, set_down_at, two_rows }
+import ./pizza { Recipe, Slice, slice_count }
 
 test "the hints follow a pizza from its ticket until it's overdone" {
   var night = night_of([:margherita])
@@ -54,4 +54,29 @@ test "with a ticket waiting and the oven full, the hint is to make room" {
 
   for _ in 0..6 { night.work(:slide(:outward)) }
   expect hint(night) == "A ticket is NEW, but the oven is full. Serve or bin a pizza first."
+}
+
+const keep_it = "This one is a spare. Bring it out and bin it, or keep it for a later ticket."
+const bin_it = "This one is a spare, and too dark for any order. Bring it out and bin it."
+
+test "a spare may be kept at 9.4, and is one to bin once any side of any slice is 9.5" {
+  (browning, expected) = each((94_000, keep_it), (94_999, keep_it), (95_000, bin_it))
+  var pizza = Pizza { id: 0, recipe: :funghi, center: Point(14, 8) }
+  pizza.slices[each(0..slice_count)] = each(Slice { top: browning }, Slice { bottom: browning })
+  expect spare_advice(pizza) == expected
+}
+
+test "the hint for a spare changes as it burns" {
+  var guests = guests_for([:margherita])
+  guests[0].patience = 1
+  var night = Night(guests)
+  night.make(1)
+  set_down_at(edit night, Point(8, 8))
+  night.tick()
+  while night.oven.pizzas[0].slices.all(slice => slice.top < 95_000) {
+    expect hint(night) == keep_it
+    night.tick()
+  }
+
+  expect hint(night) == bin_it
 }

@@ -104,6 +104,13 @@ pub fn Order.is_too_dark(self, pizza: Pizza) -> Bool {
   )
 }
 
+pub fn is_too_dark_for_anyone(pizza: Pizza) -> Bool {
+  claim result == every order: Order { not order.may_yet_earn_a_star(pizza) }
+
+  darkest = Order { customer: "", recipe: pizza.recipe, top: :charred, bottom: :charred }
+  darkest.is_too_dark(pizza)
+}
+
 pub fn Order.judge(self, pizza: Pizza) -> Verdict {
   claim never panics
   claim result.grade.stars == @stars_due(pizza) and result.grade.dollars == @dollars_due(pizza)
