@@ -3,11 +3,13 @@ import extra/tui { Frame }
 import ./hints { hint }
 import ./labels
 import ./night { Night }
+import ./oven { Oven }
 import ./panel
 import ./picture { Area, Look }
 import ./rail
 import ./scene
 
+const title = "SIX PIZZAS, ONE FIRE"
 const key_help = "←↑↓→ move  Space pick/set  z x turn  c lift  Enter make/serve  b bin  p help"
 
 // The most pixels to a tile that leave room for the rest.
@@ -20,11 +22,19 @@ fn largest_scale(columns: Int, rows: Int) -> Int {
   2
 }
 
+// At 80 columns, a high score leaves this nineteen.
+fn fire_gauge(oven: Oven) -> Text {
+  time = oven.fire.ticks_until_weaker().map(ticks => labels.countdown(ticks)) else "embers"
+  "{oven.fire.strength().percent}% {time}  pile {oven.woodpile}"
+}
+
 fn draw_header(edit frame: Frame, night: Night) {
   expected = night.visits.count(visit => visit.status is :expected)
   walked_out = night.visits.count(visit => visit.status is :walked_out(_))
   score = "{expected} to come   {walked_out} walked out   ★ {night.stars()}   ${night.dollars()}"
-  frame.put(0, 0, "SIX PIZZAS, ONE FIRE", labels.heading)
+  gauge_style = if night.oven.fire.strength() is :embers { labels.warning } else { labels.plain }
+  frame.put(0, 0, title, labels.heading)
+  frame.put(title.size + 1, 0, fire_gauge(night.oven), gauge_style)
   frame.put(frame.columns - score.char_count(), 0, score, labels.strong)
 }
 

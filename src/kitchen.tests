@@ -1,3 +1,4 @@
+import ./crowd { Crowd }
 import ./floor { Point }
 import ./helpers { guests_for, set_down_at }
 
@@ -21,7 +22,7 @@ fn busy_night() -> Night {
 
 test "each pizza is drawn where it lies, with its ticket, and the close look has its own order" {
   expect render(busy_night(), none, :symbols, 80, 24).text().trim_end() == """
-    SIX PIZZAS, ONE FIRE                         2 to come   1 walked out   ★ 0   $0
+    SIX PIZZAS, ONE FIRE 100% 0:30  pile 6       2 to come   1 walked out   ★ 0   $0
     ###################################################### #1
     ############                              ############
     ########                 11110000             ######## #2 Bea   Margherita  0:31
@@ -46,4 +47,22 @@ test "each pizza is drawn where it lies, with its ticket, and the close look has
     Turn the pale side to the fire now and then.
     ←↑↓→ move  Space pick/set  z x turn  c lift  Enter make/serve  b bin  p help
     """
+}
+
+test "the fire's gauge is on the top line at every size, with color or without" {
+  ((columns, rows), look) = (each((80, 24), (107, 34), (200, 60)), each(Look.all))
+  var night = Night(Crowd.slammed.invite(1))
+  for (time, gauge) in [(0, "100% 1:00"), (600, "70% 0:30"), (900, "40% embers")] {
+    while night.now < time { night.tick() }
+    top_line = "{render(night, none, look, columns, rows).text().lines()[0]}"
+    expect top_line.starts_with("SIX PIZZAS, ONE FIRE {gauge}  pile 6  ")
+    expect top_line.ends_with(" to come   0 walked out   ★ 0   $0")
+  }
+}
+
+test "the longest gauge fits between the title and the longest score" {
+  var night = Night([])
+  for _ in 0..900 { night.tick() }
+  line = "{title} {fire_gauge(night.oven)} 10 to come   0 walked out   ★ 30   $200"
+  expect line.char_count() <= 80
 }

@@ -1,5 +1,6 @@
-// The pizzas in the oven, the stone under them and the paddle among them. Only this module can move
-// or cook a pizza that's in play.
+// The pizzas in the oven, the stone under them, the fire beside them and the paddle among them.
+// Only this module can move or cook a pizza that's in play.
+import ./fire { Fire }
 import ./floor { Point }
 import ./paddle { Paddle, comes_through_mouth, counter_row, is_one_step, is_within, passes_clear }
 import ./pizza {
@@ -8,6 +9,7 @@ import ./pizza {
 import ./stone { Stone }
 
 pub const capacity = 6
+pub const woodpile_size = 6
 
 // Pizzas keep six tiles between their centers, which leaves just room for the handle.
 const squared_spacing = 36
@@ -35,6 +37,8 @@ pub type Oven {
   pub readonly paddle: Paddle,
   pub readonly hold: Hold? = none,
   pub readonly stone: Stone,
+  pub readonly fire: Fire,
+  pub readonly woodpile: Size = woodpile_size,
   pub readonly next_id: Size = 0,
 }
   // No two pizzas overlap, and the paddle is clear of every pizza that its blade isn't under.
@@ -195,7 +199,9 @@ fn is_clear_of_walls(pizza: Pizza) -> Bool {
 const middle = (floor.mouth_left + floor.mouth_right) / 2
 const paddle_at_counter = Paddle { blade: Point(middle, counter_row), grip: middle }
 
-pub fn Oven.new() -> Oven { Oven { paddle: paddle_at_counter, stone: Stone.new() } }
+pub fn Oven.new() -> Oven {
+  Oven { paddle: paddle_at_counter, stone: Stone.new(), fire: Fire.new() }
+}
 
 // The index of the pizza that the blade is under, whether or not it's been picked up.
 pub fn Oven.touched(self) -> Size? { @pizzas.find_where(pizza => @paddle.is_under(pizza.center)) }
@@ -354,10 +360,11 @@ fn is_rested_on(point: Point, pizzas: [Pizza], hold: Hold?) -> Bool {
 }
 
 // Every pizza has baked for one tick where it was. The stone under a resting pizza has lost heat,
-// and the rest has recovered a little.
+// and the rest has recovered a little. The fire has burned down by a tick.
 pub spec fn Oven.has_cooked_once_since(self, before: Oven) -> Bool {
   @paddle == before.paddle
     and @hold == before.hold
+    and @fire.has_burned_once_since(before.fire)
     and @pizzas.size == before.pizzas.size
     and every i, pizza in before.pizzas {
       is_baked_once(@pizzas[i], pizza, before.stone, height_of(i, @hold))
@@ -375,4 +382,5 @@ pub fn Oven.tick(edit self) {
 
   for index in 0..@pizzas.size { @pizzas[index].bake(@stone, height_of(index, @hold)) }
   @stone.tick(point => is_rested_on(point, @pizzas, @hold))
+  @fire.tick()
 }

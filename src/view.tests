@@ -495,3 +495,46 @@ test "whatever is pressed, there's a screen to show and a key to press" (choices
     expect not game.screen().is_blank()
   }
 }
+
+// Two guests who wait for ten minutes, so that the night outlasts the woodpile.
+fn long_night() -> Game {
+  var app = App(0)
+  app.open_for(guests_for([:margherita, :funghi]).map(guest => guest_for(guest.order)))
+  app.resume()
+  Game(app)
+}
+
+fn Game.skip_to(edit self, tick: Int) {
+  while @app.night.now < tick { @app.tick() }
+}
+
+// What the top line says of the fire.
+fn Game.gauge(edit self) -> Text { @screen().lines()[0][21..41].trim() }
+
+test "a fire that's left alone burns down to embers, which never go out" {
+  var game = long_night()
+  for (tick, gauge) in [
+    (0, "100% 1:00  pile 6"),
+    (599, "100% 0:01  pile 6"),
+    (600, "70% 0:30  pile 6"),
+    (899, "70% 0:01  pile 6"),
+    (900, "40% embers  pile 6"),
+    (1700, "40% embers  pile 6"),
+  ] {
+    game.skip_to(tick)
+    expect game.gauge() == gauge
+  }
+}
+
+test "a minute on the help or on a card burns nothing" {
+  var game = long_night()
+  game.press("1")
+  game.bake_briefly()
+  fire = game.app.night.oven.fire
+  game.press(each("p", "1"))
+  game.session.advance(1m)
+  expect game.screen().contains("The clock has stopped.")
+
+  game.press(" ")
+  expect game.app.screen is :cooking and game.app.night.oven.fire == fire
+}
