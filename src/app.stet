@@ -125,6 +125,7 @@ pub fn App.use_ticket(edit self, number: TicketNumber) {
 
 // Makes the oldest ticket that has no pizza, or serves the one that the held pizza is meant for.
 pub fn App.use_next_ticket(edit self) {
+  if @night.oven.has_log { return @tell(Refusal.holding_log.message) }
   if @night.oven.held() is some(pizza) {
     slip = rail.slip_for(@night, pizza.id)
       else return @tell("That pizza is a spare. Serve it by a ticket's number, keep it, or bin it.")

@@ -35,7 +35,13 @@ pub fn Visit.ticket_on_rail(self, now: Int) -> Ticket? {
 
 pub type TicketError = no_such_ticket | wrong_recipe(Recipe)
 
-pub type Move = slide(Direction) | pick_up_or_set_down | lift_or_lower | turn(Spin) | bin
+pub type Move =
+  | slide(Direction)
+  | pick_up_or_set_down
+  | lift_or_lower
+  | turn(Spin)
+  | bin
+  | fetch_log
 
 pub type Night {
   pub readonly oven: Oven,
@@ -245,6 +251,8 @@ pub fn Night.work(edit self, move: Move) {
     :pick_up_or_set_down => @oven.pick_up_or_set_down()
     :lift_or_lower => @oven.lift_or_lower()
     :turn(spin) => @oven.turn(spin)
+    :fetch_log => @oven.fetch_log()
+    :bin if @oven.has_log => @oven.return_log()
     :bin => {
       _ = @oven.unload()
       adopt_spares(edit @visits, @oven.pizzas, @now)
@@ -255,7 +263,10 @@ pub fn Night.work(edit self, move: Move) {
 // Puts a raw pizza for this ticket on the paddle.
 pub fn Night.make(edit self, number: TicketNumber) {
   claim succeeds
-    == old (@find_ticket(number) is not none and @oven.hold is none and @oven.pizzas.size < 6)
+    == old (@find_ticket(number) is not none
+      and @oven.hold is none
+      and not @oven.has_log
+      and @oven.pizzas.size < 6)
   claim if fails { self == old self }
   claim if succeeds and (old self).find_ticket(number) is some(index) {
     @oven.held()?.recipe == @visits[index].guest.order.recipe
@@ -267,6 +278,7 @@ pub fn Night.make(edit self, number: TicketNumber) {
       and (ticket_number(visit) == some(number) or keeps_pizza(@visits[i], visit, @oven.pizzas))
   }
 
+  if @oven.has_log { fail Refusal.holding_log }
   index = @find_ticket(number) else fail TicketError.no_such_ticket
   id = @oven.load(@visits[index].guest.order.recipe)
   if edit @visits[index].status is :waiting(ticket) { ticket.pizza_id = id }

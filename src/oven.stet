@@ -30,12 +30,17 @@ pub table Refusal | message: Str {
   off_the_stone   | "Push it all the way onto the stone first."
   still_inside    | "Bring it out through the mouth first."
   oven_full       | "The oven holds six pizzas. Serve or bin one first."
+  holding_pizza   | "Set that pizza down first."
+  holding_log     | "There's a log on the paddle."
+  no_log          | "There's no log on the paddle."
+  empty_woodpile  | "The woodpile is empty."
 }
 
 pub type Oven {
   pub readonly pizzas: List<Pizza> = [],
   pub readonly paddle: Paddle,
   pub readonly hold: Hold? = none,
+  pub readonly has_log: Bool = false,  // on the paddle
   pub readonly stone: Stone,
   pub readonly fire: Fire,
   pub readonly woodpile: Size = woodpile_size,
@@ -67,8 +72,8 @@ pub type Oven {
     pizza.id < @next_id and every i in 0..j { @pizzas[i].id < pizza.id }
   }
 
-  // The paddle never jumps, except when it's drawn out for a new pizza.
-  claim every method except [load] { is_one_step(old @paddle, @paddle) }
+  // The paddle never jumps, except when it's drawn out for a new pizza or a log.
+  claim every method except [load, fetch_log] { is_one_step(old @paddle, @paddle) }
 
   // Browning never reverses.
   claim every method {
@@ -231,6 +236,7 @@ fn Oven.pizzas_after(self, to: Paddle) -> List<Pizza> {
 
 // Returns whether there's room for the paddle and its load there, however it would get there.
 pub fn Oven.has_room_for(self, to: Paddle) -> Bool {
+  if @has_log and @pizzas.any(pizza => to.is_under(pizza.center)) { return false }
   moved = @pizzas_after(to)
   to.fits_oven() and moved.all(pizza => is_clear_of_walls(pizza)) and is_collision_free(to, moved)
 }
@@ -288,6 +294,7 @@ pub fn Oven.lift_or_lower(edit self) {
   claim succeeds == @is_blade_under_a_pizza()
   claim if succeeds { @hold?.is_lifted == some(old @hold?.is_lifted != some(true)) }
 
+  if @has_log { fail Refusal.holding_log }
   hold = @hold else Hold { index: @touched() else fail Refusal.nothing_under }
   @hold = Hold { ..hold, is_lifted: not hold.is_lifted }
 }
@@ -308,6 +315,7 @@ pub fn Oven.turn(edit self, spin: Spin) {
     }
   }
 
+  if @has_log { fail Refusal.holding_log }
   index = @touched() else fail Refusal.nothing_under
   @pizzas[index].turn(spin)
 }
@@ -317,6 +325,7 @@ pub fn Oven.load(edit self, recipe: Recipe) -> Size {
   claim if succeeds { @held() is some(pizza) and @pizzas == old @pizzas + [pizza] }
   claim if fails { self == old self }
 
+  if @has_log { fail Refusal.holding_log }
   if @hold is not none { fail Refusal.already_holding }
   if @pizzas.size >= capacity { fail Refusal.oven_full }
 
@@ -349,6 +358,25 @@ pub fn Oven.unload(edit self) -> Pizza {
   @hold = none
   @pizzas.remove(hold.index)
   pizza
+}
+
+// Draws the empty paddle out along its handle, and puts a log from the pile on it.
+pub fn Oven.fetch_log(edit self) {
+  if @has_log { fail Refusal.holding_log }
+  if @hold is not none { fail Refusal.holding_pizza }
+  if @woodpile == 0 { fail Refusal.empty_woodpile }
+
+  @paddle = paddle_at_counter
+  @woodpile -= 1
+  @has_log = true
+}
+
+pub fn Oven.return_log(edit self) {
+  if not @has_log { fail Refusal.no_log }
+  if @paddle.blade.y < floor.mouth_row { fail Refusal.still_inside }
+
+  @has_log = false
+  @woodpile += 1
 }
 
 fn is_rested_on(point: Point, pizzas: [Pizza], hold: Hold?) -> Bool {

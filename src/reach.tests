@@ -81,9 +81,34 @@ test "a pizza can be pushed up to the fire or the far wall, and no further" {
   expect oven.pizzas[0].center == Point(column, 8)
 }
 
+test "a log glances off nothing, and stops short of a pizza on any side" {
+  (side, other_side) = each((Direction.left, Direction.right), (Direction.right, Direction.left))
+  (aside, depth, back, stop) = each(
+    (0, 15, 0, Point(14, 11)),
+    (2, 15, 0, Point(14 + 2 * side.x, 11)),
+    (5, 10, 9, Point(14 + 3 * side.x, 8)),
+  )
+
+  var oven = oven_with([Point(14, 8)])
+  oven.fetch_log()
+  slide_by(edit oven, side, aside)
+  slide_by(edit oven, :inward, depth)
+  slide_by(edit oven, other_side, back)
+  expect oven.paddle.blade == stop and oven.pizzas[0].center == Point(14, 8)
+}
+
 type Tiles = Int where 1 <= it <= 9
 type Crowding = Int where 0 <= it <= 6
-type Step = slide(Direction, Tiles) | grab | lift | turn(Spin) | load(Recipe) | unload
+
+type Step =
+  | slide(Direction, Tiles)
+  | grab
+  | lift
+  | turn(Spin)
+  | load(Recipe)
+  | unload
+  | fetch_log
+  | return_log
 
 // Looks along the handle in real numbers, part way through a move as well as at its end.
 fn sweeps_over(from: Paddle, to: Paddle, center: Point) -> Bool {
@@ -122,6 +147,7 @@ test "no move sweeps the paddle over another pizza, or disturbs one" (
         for index, pizza in before.pizzas {
           expect not passed_through(before.paddle, oven.paddle, pizza)
           expect oven.hold?.index == some(index) or oven.pizzas[index] == pizza
+          expect not (oven.has_log and sweeps_over(oven.paddle, oven.paddle, pizza.center))
         }
       }
       // A refusal is as good a step as any.
@@ -130,8 +156,35 @@ test "no move sweeps the paddle over another pizza, or disturbs one" (
       :turn(spin) => oven.turn(spin) catch _ {}
       :load(recipe) => _ = oven.load(recipe) catch _ {}
       :unload => _ = oven.unload() catch _ {}
+      :fetch_log => oven.fetch_log() catch _ {}
+      :return_log => oven.return_log() catch _ {}
     }
 
     expect oven.has_room_for(oven.paddle)
   }
+}
+
+table opposite(direction: Direction) -> Direction {
+  :inward  => :outward
+  :outward => :inward
+  :left    => :right
+  :right   => :left
+}
+
+// A log can't be dropped in the oven, so a paddle that was stuck with one would be stuck all night.
+test "a log can always go back the way it came" (
+  crowding: Crowding,
+  path: List<(Direction, Tiles)>,
+) {
+  var oven = oven_with(two_rows[..crowding]), way_back = List<Direction>()
+  oven.fetch_log()
+  for (direction, tiles) in [(Direction.inward, 4)] + path.first_items(20) {
+    for _ in 0..tiles {
+      if slide(edit oven, direction) { way_back.push(opposite(direction)) }
+      expect oven.touched() is none
+    }
+  }
+
+  for direction in reverse way_back { expect slide(edit oven, direction) }
+  expect oven.return_log() succeeds
 }

@@ -538,3 +538,49 @@ test "a minute on the help or on a card burns nothing" {
   game.press(" ")
   expect game.app.screen is :cooking and game.app.night.oven.fire == fire
 }
+
+// The hint, or the refusal that's in its place.
+fn Game.message(edit self) -> Text { @screen().lines()[22] }
+
+test "f fetches the paddle to the counter with a log, and b returns it from the mouth" {
+  var game = long_night()
+  game.press("WWAf")
+  expect game.app.night.oven.paddle.blade == Point(14, 18) and game.gauge() == "100% 1:00  pile 5"
+
+  game.press("Wb")
+  expect game.message() == "Bring it out through the mouth first." and game.app.night.oven.has_log
+
+  game.press(each("sb", "Sb"))
+  expect game.gauge() == "100% 1:00  pile 6" and not game.app.night.oven.has_log
+}
+
+test "a log stops three tiles short of a pizza, and the pizzas' keys only say that it's there" {
+  var game = long_night()
+  game.skip(each(0, 1))  // After a second, there's a ticket for Enter to make.
+  game.press("1dWW fdWWW")
+  carrying = game.app.night
+  expect carrying.oven.paddle.blade == Point(15, 13)
+  expect carrying.oven.pizzas.map(pizza => pizza.center) == [Point(15, 10)]
+
+  game.press(each("\r", "1", "2", "6", "z", "x", "Z", "X", "c", "f"))
+  expect game.message() == "There's a log on the paddle." and game.app.night == carrying
+}
+
+test "f is refused with a pizza on the paddle" {
+  var game = long_night()
+  game.press(each("1", "1WW", "1WWc"))
+  holding = game.app.night
+  game.press("f")
+  expect game.message() == "Set that pizza down first." and game.gauge().ends_with("pile 6")
+  expect game.app.night == holding
+}
+
+test "f fetches a log though the oven is full" {
+  var game = long_night()
+  for keys in ["AaaWW", "WW", "DddWW", "Aaaw", "Dddw", ""] { game.press("1Www{keys} ") }
+  game.press("f")
+  expect game.app.night.oven.pizzas.size == 6 and game.app.night.oven.has_log
+
+  game.press("1")
+  expect game.message() == "There's a log on the paddle."
+}
