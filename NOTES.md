@@ -1,7 +1,10 @@
 # Notes
 
 ## Open questions about the spec
-None.
+- **May a log be fed through the front wall?** One tile of the counter, at the left and against the wall,
+  is exactly two tiles from the fire's nearest corner. By the ticket's distance alone, Space would feed
+  the fire from there, and no lane would ever be needed. The fire is to grow only by a log that's carried
+  to it, so Space is refused there, as it is farther off.
 
 ## Rules that must always hold
 1. **Each slice cooks by itself.** Its top browns by how near it is to the flames and how strong they
@@ -47,9 +50,10 @@ None.
   are drawn over a crust that they brush. A log doesn't burn on the paddle.
 - With a log on the paddle, `f`, Enter, the numbers, `z`, `x` and `c` only say "There's a log on the
   paddle.", before any other refusal. `b` returns it to the pile from the mouth or the counter.
-- Space feeds the fire when the middle of the blade is within two tiles, in a straight line, of any tile
-  of the fire, and the paddle stays there. Farther off it says "Take the log to the fire, on the left.",
-  even if three are burning, and otherwise "The fire is full." Either way the log stays on the paddle.
+- Space feeds the fire when the middle of the blade is inside the oven and within two tiles, in a straight
+  line, of any tile of the fire. The paddle stays there. Farther off it says "Take the log to the fire, on
+  the left.", even if three are burning. Near enough with three burning, it says "The fire is full."
+  Either way the log stays on the paddle.
 - The woodpile is in nobody's way: the paddle and its pizza pass over it.
 - While a log is carried, the hint says what to do with it. Over embers, with logs on the pile and no
   pizza over the blade, it says to press `f`, even if a ticket is NEW.

@@ -33,6 +33,16 @@ pub fn Fire.strength(self) -> Strength {
 // Returns none over embers.
 pub fn Fire.ticks_until_weaker(self) -> Size? { try @logs.filter(left => left > 0).min() }
 
+// Returns false if there's no room for another log.
+pub fn Fire.add_log(edit self) -> Bool {
+  claim result == old (@logs.count(left => left > 0) < 3)
+  claim @logs == if result { old @logs + [900] } else { old @logs }
+
+  if @strength() is :roaring { return false }
+  @logs.push(log_ticks)
+  true
+}
+
 // No log has come or gone, and each that was burning has a tick less to burn.
 pub spec fn Fire.has_burned_once_since(self, before: Fire) -> Bool {
   @logs.size == before.logs.size and every i, left in before.logs {

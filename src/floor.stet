@@ -44,6 +44,23 @@ pub fn tile_at(point: Point) -> Tile {
 // Returns whether a pizza or the blade may be over this tile.
 pub fn is_open(point: Point) -> Bool { tile_at(point) is :stone | :counter }
 
+// A log goes on the fire from this many tiles away.
+const feeding_reach = 2
+
+// All of the fire counts here, and not only its tallest flames.
+pub fn is_by_the_fire(point: Point) -> Bool {
+  // One tile of the counter is as near, but the front wall is in the way.
+  if tile_at(point) is not :stone { return false }
+
+  any y in -feeding_reach..=feeding_reach {
+    any x in -feeding_reach..=feeding_reach {
+      offset = Point(x, y)
+      offset.squared_length() <= feeding_reach * feeding_reach
+        and tile_at(point.plus(offset)) is :fire
+    }
+  }
+}
+
 pub fn squared_distance_to_fire(point: Point) -> Int {
   point.squared_distance(Point(fire_column, point.y.clamp(fire_top, fire_bottom)))
 }

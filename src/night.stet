@@ -35,6 +35,7 @@ pub fn Visit.ticket_on_rail(self, now: Int) -> Ticket? {
 
 pub type TicketError = no_such_ticket | wrong_recipe(Recipe)
 
+// With a log on the paddle, setting down feeds the fire, and binning returns the log to the pile.
 pub type Move =
   | slide(Direction)
   | pick_up_or_set_down
@@ -248,6 +249,7 @@ pub fn Night.work(edit self, move: Move) {
 
   match move {
     :slide(direction) => _ = reach.slide(edit @oven, direction)
+    :pick_up_or_set_down if @oven.has_log => @oven.feed_fire()
     :pick_up_or_set_down => @oven.pick_up_or_set_down()
     :lift_or_lower => @oven.lift_or_lower()
     :turn(spin) => @oven.turn(spin)

@@ -34,6 +34,8 @@ pub table Refusal | message: Str {
   holding_log     | "There's a log on the paddle."
   no_log          | "There's no log on the paddle."
   empty_woodpile  | "The woodpile is empty."
+  far_from_fire   | "Take the log to the fire, on the left."
+  fire_full       | "The fire is full."
 }
 
 pub type Oven {
@@ -377,6 +379,13 @@ pub fn Oven.return_log(edit self) {
 
   @has_log = false
   @woodpile += 1
+}
+
+pub fn Oven.feed_fire(edit self) {
+  if not @has_log { fail Refusal.no_log }
+  if not floor.is_by_the_fire(@paddle.blade) { fail Refusal.far_from_fire }
+  if not @fire.add_log() { fail Refusal.fire_full }
+  @has_log = false
 }
 
 fn is_rested_on(point: Point, pizzas: [Pizza], hold: Hold?) -> Bool {

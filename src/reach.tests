@@ -109,6 +109,7 @@ type Step =
   | unload
   | fetch_log
   | return_log
+  | feed_fire
 
 // Looks along the handle in real numbers, part way through a move as well as at its end.
 fn sweeps_over(from: Paddle, to: Paddle, center: Point) -> Bool {
@@ -158,6 +159,7 @@ test "no move sweeps the paddle over another pizza, or disturbs one" (
       :unload => _ = oven.unload() catch _ {}
       :fetch_log => oven.fetch_log() catch _ {}
       :return_log => oven.return_log() catch _ {}
+      :feed_fire => oven.feed_fire() catch _ {}
     }
 
     expect oven.has_room_for(oven.paddle)

@@ -584,3 +584,107 @@ test "f fetches a log though the oven is full" {
   game.press("1")
   expect game.message() == "There's a log on the paddle."
 }
+
+// Takes a log straight to the fire, through an empty oven.
+const feeding_keys = "fWWAAa "
+
+test "a log goes on from two tiles away, and burns for 90 seconds from then" {
+  var game = long_night()
+  game.skip(10)
+  game.press("fWWAA ")
+  expect game.message() == "Take the log to the fire, on the left." and game.app.night.oven.has_log
+
+  game.press("a ")
+  oven = game.app.night.oven
+  expect oven.paddle.blade == Point(5, 10) and not oven.has_log
+  for (tick, gauge) in [
+    (100, "130% 0:50  pile 5"),
+    (599, "130% 0:01  pile 5"),
+    (600, "100% 0:30  pile 5"),
+    (899, "100% 0:01  pile 5"),
+    (900, "70% 0:10  pile 5"),
+    (999, "70% 0:01  pile 5"),
+    (1000, "40% embers  pile 5"),
+  ] {
+    game.skip_to(tick)
+    expect game.gauge() == gauge
+  }
+}
+
+// The fire was fed at 10.0 s, and the blade is beside it with another log.
+fn at_a_full_fire() -> Game {
+  var game = long_night()
+  game.skip(10)
+  game.press(feeding_keys.repeat(2))
+  game
+}
+
+test "a full fire takes no log until one burns out, and the log doesn't burn while it waits" {
+  var game = at_a_full_fire()
+  expect game.message() == "The fire is full." and game.gauge() == "130% 0:50  pile 4"
+
+  game.skip_to(599)
+  game.press(" ")
+  expect game.message() == "The fire is full."
+
+  game.skip_to(600)
+  game.press(" ")
+  expect game.gauge() == "130% 0:30  pile 4"
+
+  game.skip_to(1000)
+  expect game.gauge() == "70% 0:50  pile 4"
+}
+
+test "a log that the fire has no room for can go back on the pile" {
+  var game = at_a_full_fire()
+  game.press("d ")
+  expect game.message() == "Take the log to the fire, on the left."
+
+  game.press("aDDdSSb")
+  expect game.gauge() == "130% 0:50  pile 5" and not game.app.night.oven.has_log
+}
+
+test "a log can be taken around a pizza to the fire" {
+  var game = long_night()
+  game.press("1dWW fdWWWAAwwwaa ")
+  expect game.gauge() == "130% 1:00  pile 5"
+  expect game.app.night.oven.pizzas.map(pizza => pizza.center) == [Point(15, 10)]
+}
+
+test "a log can't be fed through the front wall" {
+  var game = long_night()
+  game.press("fwwAAaaa ")
+  expect game.app.night.oven.paddle.blade == Point(3, 16)
+  expect game.message() == "Take the log to the fire, on the left."
+}
+
+test "the woodpile keeps the fire at 100% for five and a half minutes, and then it's empty" {
+  var game = long_night()
+  for second in [60, 90, 150, 180, 240, 270] {
+    game.skip_to(second * 10)
+    game.press(feeding_keys)
+    expect game.gauge().starts_with("100% ")
+  }
+
+  fed = game.app.night
+  game.press("f")
+  expect game.message() == "The woodpile is empty." and game.app.night == fed
+
+  game.press("1f")
+  expect game.message() == "Set that pizza down first."
+
+  for (tick, strength) in [(3299, "100% "), (3300, "70% "), (3599, "70% "), (3600, "40% ")] {
+    game.skip_to(tick)
+    expect game.gauge().starts_with(strength) and game.gauge().ends_with("pile 0")
+  }
+}
+
+test "the next night opens with a new fire and a full pile, though a log was held at closing" {
+  var game = three_tickets()
+  game.press("{feeding_keys}f")
+  game.skip(60)
+  expect game.screen().contains("CLOSING TIME") and game.app.night.oven.has_log
+
+  game.press("n\r\r")
+  expect game.gauge() == "100% 1:00  pile 6" and not game.app.night.oven.has_log
+}
