@@ -257,3 +257,30 @@ test "every order that a guest can give can be cooked perfectly, in time" {
   _ = night.serve(1)
   expect night.visits[0].grade() == :perfect
 }
+
+test "over embers too, every order can be cooked perfectly, in time" {
+  order = Order {
+    customer: "Ada",
+    recipe: each(Recipe.all),
+    top: each(Doneness.all),
+    bottom: each(Doneness.all),
+  }
+
+  var night = Night.new([Guest { order, patience: 900 + Crowd.slammed.patience * 10, gap: 0 }])
+  for _ in 0..900 { night.tick() }
+  expect night.oven.fire.strength() is :embers
+
+  // Any nearer the fire, a light top would be too dark before a charred bottom was done.
+  night.make(1)
+  walk(edit night, :right, 4)
+  walk(edit night, :inward, 10)
+  night.work(:pick_up_or_set_down)
+  turn_until_done(edit night, order, :bottom)
+
+  night.work(:lift_or_lower)
+  turn_until_done(edit night, order, :top)
+  night.work(:lift_or_lower)
+  walk(edit night, :outward, 7)
+  _ = night.serve(1)
+  expect night.visits[0].grade() == :perfect
+}

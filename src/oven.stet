@@ -404,11 +404,17 @@ pub spec fn Oven.has_cooked_once_since(self, before: Oven) -> Bool {
     and @fire.has_burned_once_since(before.fire)
     and @pizzas.size == before.pizzas.size
     and every i, pizza in before.pizzas {
-      is_baked_once(@pizzas[i], pizza, before.stone, height_of(i, @hold))
+      is_baked_once(@pizzas[i], pizza, before.stone, height_of(i, @hold), before.fire.strength())
     }
     and every tile: Point {
       if before.stone.heat_at(tile) is some(was) and @stone.heat_at(tile) is some(now) {
-        stone.is_next_heat(now, was, tile, is_rested_on(tile, @pizzas, @hold))
+        stone.is_next_heat(
+          now,
+          was,
+          tile,
+          is_rested_on(tile, @pizzas, @hold),
+          before.fire.strength(),
+        )
       }
     }
 }
@@ -417,7 +423,11 @@ pub fn Oven.tick(edit self) {
   claim never panics
   claim @has_cooked_once_since(old self)
 
-  for index in 0..@pizzas.size { @pizzas[index].bake(@stone, height_of(index, @hold)) }
-  @stone.tick(point => is_rested_on(point, @pizzas, @hold))
+  strength = @fire.strength()
+  for index in 0..@pizzas.size {
+    @pizzas[index].bake(@stone, height_of(index, @hold), strength)
+  }
+
+  @stone.tick(strength, point => is_rested_on(point, @pizzas, @hold))
   @fire.tick()
 }

@@ -121,3 +121,15 @@ test "a pizza is set down only on stone, and taken off only at the mouth" {
   expect oven.unload().id == id
   expect oven.pizzas.is_empty()
 }
+
+test "a log gives its heat to the last of its ticks" {
+  var oven = Oven.new()
+  for _ in 0..599 { oven.tick() }
+  _ = oven.load(:margherita)
+  _ = oven.push(-10)
+  oven.tick()
+  expect oven.fire.strength() is :low and oven.pizzas[0].slices[0].top == 130
+
+  oven.tick()
+  expect oven.pizzas[0].slices[0].top == 130 + 91
+}

@@ -1,4 +1,5 @@
 // A pizza: its eight slices, where each of them lies, and how each one browns.
+import ./fire { Strength }
 import ./floor { Point }
 import ./stone { Heat, Stone }
 
@@ -80,18 +81,19 @@ pub fn Pizza.turn(edit self, spin: Spin) {
 }
 
 // The browning that one tick adds.
-type Gain = Int where 0 <= it <= 1000
+type Gain = Int where 0 <= it <= 1300
 
 // What the heat under the dome adds to that of the flames.
 const dome_gain = 220
 
 fn flame_gain(squared_distance: Size) -> Gain { 24_000 / (squared_distance + 40) }
 
-fn top_gain(recipe: Recipe, position: Point, height: Height) -> Gain {
+fn top_gain(recipe: Recipe, position: Point, height: Height, strength: Strength) -> Gain {
   if floor.tile_at(position) is not :stone { return 0 }
   from_flames = flame_gain(floor.squared_distance_to_fire(position))
   from_dome = if height is :in_dome { dome_gain } else { 0 }
-  (from_flames + from_dome) * recipe.top_speed / 100
+  usual = (from_flames + from_dome) * recipe.top_speed / 100
+  usual * strength.percent / 100
 }
 
 // Stone that's no hotter than this browns nothing.
@@ -112,11 +114,12 @@ pub proof fn nearer_tops_brown_no_slower(
   far: Point,
   heats: (Heat?, Heat?),
   height: Height,
+  strength: Strength,
 ) {
   require floor.tile_at(near) is :stone and floor.tile_at(far) is :stone
   require floor.squared_distance_to_fire(near) <= floor.squared_distance_to_fire(far)
-  claim slice.baked(recipe, near, heats.0, height).top
-    >= slice.baked(recipe, far, heats.1, height).top
+  claim slice.baked(recipe, near, heats.0, height, strength).top
+    >= slice.baked(recipe, far, heats.1, height, strength).top
 
   prove flame_gain(floor.squared_distance_to_fire(near))
     >= flame_gain(floor.squared_distance_to_fire(far))
@@ -128,10 +131,11 @@ pub proof fn hotter_stone_browns_no_slower(
   places: (Point, Point),
   hot: Heat,
   cold: Heat,
+  strength: Strength,
 ) {
   require hot >= cold
-  claim slice.baked(recipe, places.0, hot, :on_stone).bottom
-    >= slice.baked(recipe, places.1, cold, :on_stone).bottom
+  claim slice.baked(recipe, places.0, hot, :on_stone, strength).bottom
+    >= slice.baked(recipe, places.1, cold, :on_stone, strength).bottom
 }
 
 pub proof fn pepperoni_browns_fastest_and_funghi_slowest(
@@ -139,29 +143,43 @@ pub proof fn pepperoni_browns_fastest_and_funghi_slowest(
   position: Point,
   heat: Heat?,
   height: Height,
+  strength: Strength,
 ) {
   require floor.tile_at(position) is :stone
 
-  spec pepperoni = slice.baked(:pepperoni, position, heat, height)
-  spec margherita = slice.baked(:margherita, position, heat, height)
-  spec funghi = slice.baked(:funghi, position, heat, height)
+  spec pepperoni = slice.baked(:pepperoni, position, heat, height, strength)
+  spec margherita = slice.baked(:margherita, position, heat, height, strength)
+  spec funghi = slice.baked(:funghi, position, heat, height, strength)
   claim pepperoni.top > margherita.top or pepperoni.top == charcoal
   claim margherita.top > funghi.top or margherita.top == charcoal
   claim pepperoni.bottom == margherita.bottom and margherita.bottom == funghi.bottom
 }
 
-pub proof fn lifting_hurries_the_top(slice: Slice, recipe: Recipe, position: Point, heat: Heat?) {
+pub proof fn lifting_hurries_the_top(
+  slice: Slice,
+  recipe: Recipe,
+  position: Point,
+  heat: Heat?,
+  strength: Strength,
+) {
   require floor.tile_at(position) is :stone
 
-  spec lifted = slice.baked(recipe, position, heat, :in_dome)
-  spec held = slice.baked(recipe, position, heat, :on_paddle)
+  spec lifted = slice.baked(recipe, position, heat, :in_dome, strength)
+  spec held = slice.baked(recipe, position, heat, :on_paddle, strength)
   claim lifted.top > held.top or lifted.top == charcoal
-  claim held.top == slice.baked(recipe, position, heat, :on_stone).top
+  claim held.top == slice.baked(recipe, position, heat, :on_stone, strength).top
 }
 
-// A slice after one tick. It's given only its own position and the heat there, so that nothing else
-// in the oven can affect it.
-pub fn Slice.baked(self, recipe: Recipe, position: Point, heat: Heat?, height: Height) -> Slice {
+// A slice after one tick. It's given only its own position, the heat there and the fire's strength,
+// so that nothing else in the oven can affect it.
+pub fn Slice.baked(
+  self,
+  recipe: Recipe,
+  position: Point,
+  heat: Heat?,
+  height: Height,
+  strength: Strength,
+) -> Slice {
   claim result.top >= @top and result.bottom >= @bottom
   claim if height is not :on_stone { result.bottom == @bottom }
 
@@ -172,7 +190,7 @@ pub fn Slice.baked(self, recipe: Recipe, position: Point, heat: Heat?, height: H
   }
 
   Slice {
-    top: min(@top + top_gain(recipe, position, height), charcoal),
+    top: min(@top + top_gain(recipe, position, height, strength), charcoal),
     bottom: min(@bottom + bottom_gain(heat, height), charcoal),
   }
 }
@@ -185,20 +203,32 @@ pub spec fn is_no_paler(later: Pizza, earlier: Pizza) -> Bool {
 }
 
 // Each slice has baked by its own position and the heat there, and nothing else has changed.
-pub spec fn is_baked_once(later: Pizza, earlier: Pizza, stone: Stone, height: Height) -> Bool {
+pub spec fn is_baked_once(
+  later: Pizza,
+  earlier: Pizza,
+  stone: Stone,
+  height: Height,
+  strength: Strength,
+) -> Bool {
   later == Pizza { ..earlier, slices: later.slices } and every i in 0..slice_count {
     position = earlier.position_of(i)
-    later.slices[i]
-      == earlier.slices[i].baked(earlier.recipe, position, stone.heat_at(position), height)
+    later.slices[i] == earlier.slices[i].baked(
+      earlier.recipe,
+      position,
+      stone.heat_at(position),
+      height,
+      strength,
+    )
   }
 }
 
-pub fn Pizza.bake(edit self, stone: Stone, height: Height) {
-  claim is_baked_once(self, old self, stone, height)
+pub fn Pizza.bake(edit self, stone: Stone, height: Height, strength: Strength) {
+  claim is_baked_once(self, old self, stone, height, strength)
   claim is_no_paler(self, old self)
 
   for slice in 0..slice_count {
     position = @position_of(slice)
-    @slices[slice] = @slices[slice].baked(@recipe, position, stone.heat_at(position), height)
+    @slices[slice] =
+      @slices[slice].baked(@recipe, position, stone.heat_at(position), height, strength)
   }
 }

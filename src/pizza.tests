@@ -3,7 +3,7 @@ fn raw(x: Int, y: Int = 8) -> Pizza { Pizza { id: 0, recipe: :margherita, center
 // Bakes on a stone that stays at its full heat.
 fn after(take pizza: Pizza, ticks: Int, height: Height = :on_stone) -> Pizza {
   hot = Stone.new()
-  for _ in 0..ticks { pizza.bake(hot, height) }
+  for _ in 0..ticks { pizza.bake(hot, height, :usual) }
   pizza
 }
 
@@ -32,8 +32,8 @@ test "a pizza covers the tile that each of its slices cooks on" {
 
 test "one cold tile holds back the bottom of the one slice on it" {
   var pizza = raw(13), patchy = Stone.new()
-  for _ in 0..300 { patchy.tick(point => point == pizza.position_of(2)) }
-  pizza.bake(patchy, :on_stone)
+  for _ in 0..300 { patchy.tick(:usual, point => point == pizza.position_of(2)) }
+  pizza.bake(patchy, :on_stone, :usual)
 
   for index, usual in after(raw(13), 1).slices {
     slice = pizza.slices[index]
@@ -69,4 +69,19 @@ test "half way through the mouth, only the slices inside cook" {
 test "a forgotten pizza ends as charcoal" {
   expect after(raw(22), 3000).slices
     .all(slice => slice == Slice { top: charcoal, bottom: charcoal })
+}
+
+test "the fire's strength scales what a top gains from the flames and the dome, and not a bottom" {
+  (strength, from_flames, lifted) = each(
+    (Strength.embers, 59, 147),
+    (Strength.low, 104, 258),
+    (Strength.usual, 149, 369),
+    (Strength.roaring, 193, 479),
+  )
+
+  var resting = raw(13), in_dome = raw(13)
+  resting.bake(Stone.new(), :on_stone, strength)
+  in_dome.bake(Stone.new(), :in_dome, strength)
+  expect resting.slices[0] == Slice { top: from_flames, bottom: 163 }
+  expect in_dome.slices[0] == Slice { top: lifted }
 }

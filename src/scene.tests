@@ -30,7 +30,7 @@ test "a pizza that's moved shows its browned side, and leaves a cold patch behin
 
 test "in color, a cold patch is blue and the hot stone beside it is red" {
   var stone = Stone.new()
-  for _ in 0..400 { stone.tick(tile => tile == Point(14, 8)) }
+  for _ in 0..400 { stone.tick(:usual, tile => tile == Point(14, 8)) }
   (cold, hot) = (floor_pixel(stone, 14.0, 8.0, 0).color, floor_pixel(stone, 15.0, 8.0, 0).color)
   expect cold.blue / 2 > cold.red and hot.red > hot.blue
 }

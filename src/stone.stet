@@ -1,4 +1,5 @@
 // The heat that's stored in each tile of the oven's floor.
+import ./fire { Strength }
 import ./floor { Point }
 
 // In hundredths of a degree Celsius.
@@ -9,7 +10,7 @@ pub const coldest = 200_00
 
 // In each tick, a tile closes one part in this many of the gap to the heat that it's drawn toward.
 const cooling_ticks = 500
-const warming_ticks = 300
+const warming_ticks = 300  // with the fire at 100%
 
 pub type Stone { heat: [Heat; floor.columns * floor.rows] }
   claim every heat in @heat { heat >= 200_00 }
@@ -34,7 +35,7 @@ pub fn Stone.heat_at(self, point: Point) -> Heat? {
   if floor.tile_at(point) is :stone { @heat[point.y * floor.columns + point.x] } else { none }
 }
 
-fn next_heat(heat: Heat, full: Heat, is_covered: Bool) -> Heat {
+fn next_heat(heat: Heat, full: Heat, is_covered: Bool, strength: Strength) -> Heat {
   // A covered tile always loses heat, until it has none left to give.
   claim if is_covered and heat > coldest { coldest <= result < heat }
 
@@ -43,30 +44,43 @@ fn next_heat(heat: Heat, full: Heat, is_covered: Bool) -> Heat {
   claim if not is_covered and heat < full { heat < result <= full }
 
   if is_covered and heat > coldest { return heat - (heat - coldest).ceil_div(cooling_ticks) }
-  if not is_covered and heat < full { return heat + (full - heat).ceil_div(warming_ticks) }
+  if not is_covered and heat < full {
+    return heat + ((full - heat) * strength.percent).ceil_div(warming_ticks * 100)
+  }
+
   heat
 }
 
-// What one tick does to a tile. A bare one recovers, but by a degree at most, so that a cold patch
-// lasts.
-pub spec fn is_next_heat(now: Int, was: Int, tile: Point, is_covered: Bool) -> Bool {
+// What one tick does to a tile. A bare one recovers, but by a degree at most when the fire is at
+// 100%, and in proportion at other strengths, so that a cold patch lasts.
+pub spec fn is_next_heat(
+  now: Int,
+  was: Int,
+  tile: Point,
+  is_covered: Bool,
+  strength: Strength,
+) -> Bool {
   if is_covered {
     return coldest <= now <= was and (now < was) == (was > coldest)
   }
 
-  if was < full_heat(tile) { was < now <= min(was + 1_00, full_heat(tile)) } else { now == was }
+  if was < full_heat(tile) {
+    was < now <= min(was + strength.percent, full_heat(tile))
+  } else {
+    now == was
+  }
 }
 
 // The covered tiles give up heat, and the fire warms the others.
-pub fn Stone.tick(edit self, is_covered: fn(Point) -> Bool) {
+pub fn Stone.tick(edit self, strength: Strength, is_covered: fn(Point) -> Bool) {
   claim every point: Point {
     if (old self).heat_at(point) is some(before) and @heat_at(point) is some(after) {
-      is_next_heat(after, before, point, is_covered(point))
+      is_next_heat(after, before, point, is_covered(point), strength)
     }
   }
 
   for index in 0..@heat.size {
     point = point_of(index)
-    @heat[index] = next_heat(@heat[index], full_heat(point), is_covered(point))
+    @heat[index] = next_heat(@heat[index], full_heat(point), is_covered(point), strength)
   }
 }

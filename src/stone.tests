@@ -13,13 +13,23 @@ test "only stone has heat" {
 
 test "a covered tile goes cold, stays cold for a while, and then recovers" {
   var stone = Stone.new()
-  for _ in 0..400 { stone.tick(point => point == patch) }
+  for _ in 0..400 { stone.tick(:usual, point => point == patch) }
   expect stone.degrees(patch) == 286
   expect stone.heat_at(Point(15, 8)) == Stone.new().heat_at(Point(15, 8))
 
-  for _ in 0..100 { stone.tick(_ => false) }
+  for _ in 0..100 { stone.tick(:usual, _ => false) }
   expect stone.degrees(patch) == 317
 
-  for _ in 0..1500 { stone.tick(_ => false) }
+  for _ in 0..1500 { stone.tick(:usual, _ => false) }
+  expect stone == Stone.new()
+}
+
+test "whatever the fire's strength, stone cools alike and recovers to the same full heat" {
+  strength = each(Strength.all)
+  var stone = Stone.new()
+  for _ in 0..400 { stone.tick(strength, point => point == patch) }
+  expect stone.degrees(patch) == 286
+
+  for _ in 0..4500 { stone.tick(strength, _ => false) }
   expect stone == Stone.new()
 }

@@ -231,7 +231,8 @@ test "guests who are served out of turn each get their own card, and the till ad
 
     game.press(" ")
     if ticket != "4" { expect game.screen().contains(score) }
-    game.skip(90)  // The cold patch recovers.
+    game.skip(90)  // The cold patch recovers, and the fire burns down.
+    if ticket != "4" { game.press(feeding_keys.repeat(2)) }
   }
 
   takings = game.screen()
@@ -687,4 +688,26 @@ test "the next night opens with a new fire and a full pile, though a log was hel
 
   game.press("n\r\r")
   expect game.gauge() == "100% 1:00  pile 6" and not game.app.night.oven.has_log
+}
+
+fn Game.degrees_at(self, tile: Point) -> Int {
+  (@app.night.oven.stone.heat_at(tile) else panic("not stone")) / 100
+}
+
+test "a stronger fire browns tops and warms cold stone faster, and leaves bottoms as they were" {
+  (logs, percent, darkest_top, recovered) =
+    each((0, 40, 13, 342), (1, 70, 23, 351), (2, 100, 34, 358), (3, 130, 44, 364))
+
+  var game = long_night()
+  game.skip(90)
+  game.press("{feeding_keys.repeat(logs)}1dWW ")
+  game.skip(20)
+  slices = game.app.night.oven.pizzas[0].slices
+  bottoms = slices.map(slice => slice.bottom / 1000)
+  expect slices.map(slice => slice.top / 1000).max() == darkest_top
+  expect bottoms.min() == 26 and bottoms.max() == 28 and game.degrees_at(Point(15, 10)) == 327
+
+  game.press(" SSb")
+  game.skip(20)
+  expect game.degrees_at(Point(15, 10)) == recovered and game.gauge().starts_with("{percent}% ")
 }
