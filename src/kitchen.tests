@@ -41,8 +41,8 @@ test "each pizza is drawn where it lies, with its ticket, and the close look has
     ################            ||            ############   1.2 0.9      1.5 1.4
                                 ||                         1.4     0.8  1.5     1.4
                                 ||                         1.5     0.9  1.5     1.4
-                                ||                           1.3 1.0      1.5 1.4
-                                ||                          wants 4.0    wants 7.0
+      == == == == == ==         ||                           1.3 1.0      1.5 1.4
+      == == == == == ==         ||                          wants 4.0    wants 7.0
                                 ||                         Stone at the blade: 358°C
     Turn the pale side to the fire now and then.
     ←↑↓→ move  Space pick/set  z x turn  c lift  Enter make/serve  b bin  p help

@@ -1,5 +1,6 @@
 // The picture of the oven. Positions are in tiles, with whole numbers at the tiles' middles.
 import extra/tui { Frame }
+import ./fire { Strength }
 import ./floor { Point }
 import ./oven { Oven, height_of }
 import ./paddle { Paddle }
@@ -24,9 +25,18 @@ const flame_colors = [
   (1.0, Rgb(255, 238, 140)),
 ]
 
+// How each strength is drawn: what its brightness is multiplied by, and its symbol.
+table flames(strength: Strength) -> (F64, Char) {
+  :embers  => (0.27, '_')
+  :low     => (0.6, '~')
+  :usual   => (1.0, '^')
+  :roaring => (1.9, 'A')
+}
+
 const black = Rgb(0, 0, 0)
 const steel = Rgb(190, 198, 208)
 const wood = Rgb(204, 162, 104)
+const bark = Rgb(122, 72, 34)
 
 fn nearest_tile(x: F64, y: F64) -> Point {
   Point(x.round().to_int_clamped(-1, floor.columns), y.round().to_int_clamped(-1, floor.rows))
@@ -47,7 +57,7 @@ fn degrees_at(stone: Stone, x: F64, y: F64) -> F64 {
   total / weights
 }
 
-// How bright the fire is, up to about 1. Its tongues lick a little way over the stone.
+// How bright the fire is at 100%, up to about 1. Its tongues lick a little way over the stone.
 fn flame_at(x: F64, y: F64, now: Int) -> F64 {
   time = F64(now)
   tongues = (y * 2.3 + time * 0.5).sin() * (y * 0.9 - time * 0.31).sin()
@@ -55,7 +65,8 @@ fn flame_at(x: F64, y: F64, now: Int) -> F64 {
   1.05 - (x - 0.5) * 0.2 - ((y - 8.3) / 7.5).powi(2) + 0.24 * tongues + 0.08 * flicker
 }
 
-fn floor_pixel(stone: Stone, x: F64, y: F64, now: Int) -> Pixel {
+fn floor_pixel(stone: Stone, strength: Strength, x: F64, y: F64, now: Int) -> Pixel {
+  (brightness, flame_symbol) = flames(strength)
   tile = nearest_tile(x, y)
   match floor.tile_at(tile) {
     :wall => {
@@ -63,11 +74,14 @@ fn floor_pixel(stone: Stone, x: F64, y: F64, now: Int) -> Pixel {
       Pixel { color: Rgb(126, 92, 74).mix(Rgb(152, 113, 92), F64(brick) / 3.0), symbol: '#' }
     }
     :counter => Pixel { color: Rgb(36, 38, 42), symbol: ' ' }
-    :fire => Pixel { color: picture.gradient(flame_colors, flame_at(x, y, now)), symbol: '^' }
+    :fire => Pixel {
+      color: picture.gradient(flame_colors, brightness * flame_at(x, y, now)),
+      symbol: flame_symbol,
+    }
     :stone => {
       // Steps of five degrees let neighbors share a color, so that less is sent to the terminal.
       degrees = (degrees_at(stone, x, y) / 5.0).round() * 5.0
-      flame = flame_at(x, y, now)
+      flame = brightness * flame_at(x, y, now)
       Pixel {
         color: if flame > 0.28 {
           picture.gradient(flame_colors, flame)
@@ -90,7 +104,26 @@ fn paddle_pixel(paddle: Paddle, x: F64, y: F64) -> Pixel? {
   if is_on_handle { Pixel { color: wood, symbol: '|' } } else { none }
 }
 
+// The pixel at this offset from the middle of a log, or none if that's off the log.
+fn log_pixel(along: F64, across: F64) -> Pixel? {
+  if along.abs() > 1.4 or not (-0.5 <= across < 0.5) { return none }
+  Pixel { color: if along > 0.9 { wood } else { bark }, symbol: '=' }
+}
+
+// The logs lie side by side on the left of the counter, with gaps so that they can be counted.
+fn woodpile_pixel(logs: Size, x: F64, y: F64) -> Pixel? {
+  for index in 0..logs {
+    if log_pixel(y - 18.5, x - 1.0 - 1.5 * F64(index)) is some(pixel) { return pixel }
+  }
+
+  none
+}
+
 fn oven_pixel(oven: Oven, x: F64, y: F64, now: Int) -> Pixel {
+  // Between two pizzas the blade's rim is out of sight, but its log mustn't be.
+  blade = oven.paddle.blade
+  if oven.has_log and log_pixel(x - F64(blade.x), y - F64(blade.y)) is some(pixel) { return pixel }
+
   var is_in_shadow = false
   for index, pizza in oven.pizzas {
     (offset_x, offset_y) = (x - F64(pizza.center.x), y - F64(pizza.center.y))
@@ -109,7 +142,9 @@ fn oven_pixel(oven: Oven, x: F64, y: F64, now: Int) -> Pixel {
     if (offset_x - shadow).hypot(offset_y - shadow / 2.0) < pizza_art.radius { is_in_shadow = true }
   }
 
-  beneath = paddle_pixel(oven.paddle, x, y) else floor_pixel(oven.stone, x, y, now)
+  beneath = paddle_pixel(oven.paddle, x, y)
+    else woodpile_pixel(oven.woodpile, x, y)
+    else floor_pixel(oven.stone, oven.fire.strength(), x, y, now)
   if is_in_shadow { Pixel { ..beneath, color: beneath.color.mix(black, 0.6) } } else { beneath }
 }
 

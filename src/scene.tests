@@ -1,11 +1,13 @@
-import ./reach
+import ./reach { Direction }
 
-fn symbols(oven: Oven) -> Text {
-  (width, height) = size(2)
+fn drawn(oven: Oven, scale: Int, look: Look) -> Frame {
+  (width, height) = size(scale)
   var frame = Frame.new((width, height))
-  draw(edit frame, Area { column: 0, row: 0, width, height }, :symbols, oven, 0)
-  frame.text()
+  draw(edit frame, Area { column: 0, row: 0, width, height }, look, oven, 0)
+  frame
 }
+
+fn symbols(oven: Oven, scale: Int = 2) -> Text { drawn(oven, scale, :symbols).text() }
 
 test "a pizza that's moved shows its browned side, and leaves a cold patch behind" {
   var oven = Oven.new()
@@ -31,6 +33,82 @@ test "a pizza that's moved shows its browned side, and leaves a cold patch behin
 test "in color, a cold patch is blue and the hot stone beside it is red" {
   var stone = Stone.new()
   for _ in 0..400 { stone.tick(:usual, tile => tile == Point(14, 8)) }
-  (cold, hot) = (floor_pixel(stone, 14.0, 8.0, 0).color, floor_pixel(stone, 15.0, 8.0, 0).color)
+  (cold, hot) =
+    (floor_pixel(stone, :usual, 14.0, 8.0, 0).color, floor_pixel(stone, :usual, 15.0, 8.0, 0).color)
   expect cold.blue / 2 > cold.red and hot.red > hot.blue
+}
+
+fn slide_by(edit oven: Oven, direction: Direction, tiles: Int) {
+  for _ in 0..tiles { _ = reach.slide(edit oven, direction) }
+}
+
+fn feed(edit oven: Oven) {
+  oven.fetch_log()
+  slide_by(edit oven, :inward, 8)
+  slide_by(edit oven, :left, 9)
+  oven.feed_fire()
+}
+
+test "each strength has its own symbol for the flames, at every size" {
+  var oven = Oven.new()
+  for _ in 0..900 { oven.tick() }
+  scale = each(2..=4)
+  for symbol in ["_", "~", "^", "A"] {
+    expect symbols(oven, scale)
+      .lines()[4 * scale]
+      .trim_chars("#")
+      .starts_with(symbol.repeat(3 * scale))
+    if symbol != "A" { feed(edit oven) }
+  }
+}
+
+// The average over the fire's tiles, out of 765.
+fn fire_brightness(strength: Strength, now: Int) -> Int {
+  stone = Stone.new()
+  colors = List.filled_by(18, tile => {
+    floor_pixel(stone, strength, F64(1 + tile % 3), F64(6 + tile / 3), now).color
+  })
+
+  colors.sum(color => Int(color.red) + color.green + color.blue) / colors.size
+}
+
+test "in color, each strength is much brighter than the one below, however it flickers" {
+  levels = Strength.all.map(strength => List.filled_by(100, now => fire_brightness(strength, now)))
+  for step in 1..levels.size {
+    expect levels[step].all(brighter => levels[step - 1].all(dimmer => brighter > dimmer + 40))
+  }
+}
+
+test "the woodpile shows each log that's left, at every size" {
+  var oven = Oven.new()
+  scale = each(2..=4)
+  for logs in reverse 0..=6 {
+    row = "{symbols(oven, scale).lines()[19 * scale / 2]}"
+    expect row.split_in(ascii_set(" |")).count(part => part.starts_with("=")) == logs
+    for index in 0..6 {
+      is_log = oven_pixel(oven, 1.0 + 1.5 * F64(index), 18.0, 0).color == bark
+      expect is_log == (index < logs)
+    }
+
+    for _ in 0..900 { oven.tick() }
+    if logs > 0 { feed(edit oven) }
+  }
+}
+
+test "a carried log is drawn on the blade, even between two pizzas" {
+  var oven = Oven.new()
+  for side in [Direction.left, Direction.right] {
+    _ = oven.load(:funghi)
+    slide_by(edit oven, side, 3)
+    slide_by(edit oven, :inward, 8)
+    oven.pick_up_or_set_down()
+  }
+
+  oven.fetch_log()
+  slide_by(edit oven, :inward, each(0, 8, 14))
+  (scale, blade) = (each(2..=4), oven.paddle.blade)
+  area = Area { column: 0, row: 0, width: size(scale).0, height: size(scale).1 }
+  (column, row) = cell_of(area, blade)
+  expect symbols(oven, scale).lines()[row][column - 1..column + 3] == "===="
+  expect oven_pixel(oven, F64(blade.x), F64(blade.y), 0).color == bark
 }
