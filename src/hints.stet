@@ -1,4 +1,5 @@
 // One line of advice on what to do next.
+import ./floor
 import ./night { Night }
 import ./order { Order, Side, grade_of, is_too_dark_for_anyone }
 import ./oven { capacity, height_of, is_out }
@@ -27,6 +28,12 @@ table advice(top: Progress, bottom: Progress, height: Height) -> Str {
   _           | _           | _         => "Set it on hot stone with Space to cook the bottom."
 }
 
+table log_advice(is_by_the_fire: Bool, is_fire_full: Bool) -> Str {
+  false | false => "Carry the log left to the fire, around any pizzas, and press Space."
+  true  | false => "Press Space to put the log on the fire."
+  _     | true  => "Three logs are burning. Wait for room, or bring this one out and press b."
+}
+
 fn spare_advice(pizza: Pizza) -> Text {
   if is_too_dark_for_anyone(pizza) {
     return "This one is a spare, and too dark for any order. Bring it out and bin it."
@@ -36,7 +43,16 @@ fn spare_advice(pizza: Pizza) -> Text {
 }
 
 pub fn hint(night: Night) -> Text {
+  strength = night.oven.fire.strength()
+  if night.oven.has_log {
+    return log_advice(floor.is_by_the_fire(night.oven.paddle.blade), strength is :roaring)
+  }
+
   index = night.oven.touched() else {
+    if strength is :embers and night.oven.woodpile > 0 {
+      return "The fire is down to embers. Press f to fetch a log."
+    }
+
     if rail.slips(night).any(slip => slip.pizza_id is none) {
       if night.oven.pizzas.size == capacity {
         return "A ticket is NEW, but the oven is full. Serve or bin a pizza first."

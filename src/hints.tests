@@ -1,3 +1,4 @@
+import ./crowd { Guest }
 import ./floor { Point }
 import ./helpers { guests_for, night_of, set_down_at, two_rows }
 import ./pizza { Recipe, Slice, slice_count }
@@ -79,4 +80,50 @@ test "the hint for a spare changes as it burns" {
   }
 
   expect hint(night) == bin_it
+}
+
+// Fetches a log, and takes it to the fire.
+fn carry_log(edit night: Night) {
+  night.work(:fetch_log)
+  for _ in 0..8 { night.work(:slide(:inward)) }
+  for _ in 0..9 { night.work(:slide(:left)) }
+}
+
+test "the hints follow a log from the pile to the fire, and say what to do if that's full" {
+  var night = night_of([:margherita])
+  night.work(:fetch_log)
+  expect hint(night).starts_with("Carry the log left to the fire")
+
+  night.work(:bin)
+  carry_log(edit night)
+  expect hint(night) == "Press Space to put the log on the fire."
+
+  night.work(:pick_up_or_set_down)
+  expect hint(night).starts_with("A ticket is NEW")
+
+  if each(false, true) { carry_log(edit night) } else { night.work(:fetch_log) }
+  expect hint(night).starts_with("Three logs are burning")
+}
+
+test "over embers the hint is to press f, unless a pizza is over the blade or the pile is empty" {
+  var night = Night(guests_for([:funghi]).map(guest => Guest { ..guest, patience: 9000 }))
+  for _ in 0..899 { night.tick() }
+  expect hint(night).starts_with("A ticket is NEW")
+
+  night.tick()
+  expect hint(night).contains("Press f")
+
+  night.make(1)
+  set_down_at(edit night, Point(20, 8))
+  expect hint(night).starts_with("Turn the pale side")
+
+  for _ in 0..3 { night.work(:slide(:outward)) }
+  for _ in 0..6 {
+    expect hint(night) == "The fire is down to embers. Press f to fetch a log."
+    carry_log(edit night)
+    night.work(:pick_up_or_set_down)
+    for _ in 0..900 { night.tick() }
+  }
+
+  expect night.oven.fire.strength() is :embers and hint(night).starts_with("Blue stone is cold")
 }
