@@ -10,7 +10,17 @@ import ./rail
 import ./scene
 
 const title = "SIX PIZZAS, ONE FIRE"
-const key_help = "←↑↓→ move  Space pick/set  z x turn  c lift  Enter make/serve  b bin  p help"
+
+const key_help =
+  "←↑↓→ move  Space pick/set  z x turn  c lift  Enter make/serve  f log  b bin  p help"
+
+const log_key_help = "←↑↓→ move  Space feed the fire  b put the log back  p help"
+
+// At 80 columns, there's just one cell between the keys.
+fn key_line(oven: Oven, columns: Int) -> Text {
+  if oven.has_log { return log_key_help }
+  if key_help.char_count() <= columns { key_help } else { key_help.replace("  ", "│") }
+}
 
 // The most pixels to a tile that leave room for the rest.
 fn largest_scale(columns: Int, rows: Int) -> Int {
@@ -62,6 +72,6 @@ pub fn render(night: Night, notice: Text?, look: Look, columns: Int, rows: Int) 
     notice else hint(night),
     if notice is none { labels.plain } else { labels.warning },
   )
-  frame.put(0, height + 2, key_help, labels.faint)
+  frame.put(0, height + 2, key_line(night.oven, frame.columns), labels.faint)
   frame
 }

@@ -45,7 +45,7 @@ test "each pizza is drawn where it lies, with its ticket, and the close look has
       == == == == == ==         ||                          wants 4.0    wants 7.0
                                 ||                         Stone at the blade: 358°C
     Turn the pale side to the fire now and then.
-    ←↑↓→ move  Space pick/set  z x turn  c lift  Enter make/serve  b bin  p help
+    ←↑↓→ move│Space pick/set│z x turn│c lift│Enter make/serve│f log│b bin│p help
     """
 }
 
@@ -65,4 +65,18 @@ test "the longest gauge fits between the title and the longest score" {
   for _ in 0..900 { night.tick() }
   line = "{title} {fire_gauge(night.oven)} 10 to come   0 walked out   ★ 30   $200"
   expect line.char_count() <= 80
+}
+
+test "the line of keys has f, and then the keys for the log that's carried" {
+  var night = busy_night()
+  expect render(night, none, :symbols, 107, 34)
+    .text()
+    .trim_end()
+    .ends_with("Enter make/serve  f log  b bin  p help")
+
+  night.work(:fetch_log)
+  expect render(night, none, :symbols, 80, 24)
+    .text()
+    .trim_end()
+    .ends_with("Space feed the fire  b put the log back  p help")
 }

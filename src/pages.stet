@@ -63,7 +63,8 @@ const keys = [
   ("c", "Lift it into the dome to brown the top, or lower it."),
   ("Enter", "Make the next pizza, or serve the one you've brought out."),
   ("1 to 6", "Do the same for the ticket that you choose."),
-  ("b", "Bin the pizza that you've brought out."),
+  ("f", "Fetch a log. Space feeds it to the fire, from two tiles."),
+  ("b", "Bin the pizza that you've brought out, or put a log back."),
   ("p, Esc, q", "Stop the clock, and show this page."),
 ]
 
@@ -72,6 +73,10 @@ const advice = """
   The stone browns the bottoms and goes cold doing it. Blue stone is cold.
   The paddle can't pass through a pizza. Go around, or move it aside.
 
+  The fire is 40%, plus 30 for each log. It holds three, and each lasts 1:30.
+  A weak fire browns tops and warms stone slowly. No log fits under a pizza.
+  The top line has its strength, the time until it drops, and the woodpile.
+
   Browning runs from 0.0 to 9.9, and never goes back.
   A pizza is only as good as its worst slice, top or bottom:
   ★★★ within 0.7 of the order    ★★☆ within 1.4    ★☆☆ within 2.4
@@ -79,14 +84,14 @@ const advice = """
 
 pub fn help() -> Frame {
   var frame = Frame.new(page_size)
-  put_centered(edit frame, 1, "HOW TO COOK", heading)
-  for index, line in advice.lines() { frame.put(4, 3 + index, line, plain) }
+  put_centered(edit frame, 0, "HOW TO COOK", heading)
+  for index, line in advice.lines() { frame.put(4, 2 + index, line, plain) }
   for index, (key, action) in keys {
-    frame.put(4, 12 + index, key, strong)
-    frame.put(19, 12 + index, action, plain)
+    frame.put(4, 14 + index, key, strong)
+    frame.put(19, 14 + index, action, plain)
   }
 
-  put_centered(edit frame, 22, "The clock has stopped. Press Enter to cook, or q to quit.", heading)
+  put_centered(edit frame, 23, "The clock has stopped. Press Enter to cook, or q to quit.", heading)
   frame
 }
 

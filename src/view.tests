@@ -711,3 +711,21 @@ test "a stronger fire browns tops and warms cold stone faster, and leaves bottom
   game.skip(20)
   expect game.degrees_at(Point(15, 10)) == recovered and game.gauge().starts_with("{percent}% ")
 }
+
+test "the help teaches the fire and its keys, and fits the smallest terminal" {
+  var game = long_night()
+  game.press("p")
+  help = game.screen()
+  for ending in [
+    "It holds three, and each lasts 1:30.",
+    "No log fits under a pizza.",
+    "the time until it drops, and the woodpile.",
+    "★☆☆ within 2.4",
+    "Fetch a log. Space feeds it to the fire, from two tiles.",
+    "or put a log back.",
+    "Stop the clock, and show this page.",
+    "Press Enter to cook, or q to quit.",
+  ] {
+    expect help.lines().any(line => line.ends_with(ending))
+  }
+}

@@ -32,6 +32,8 @@ fn main() {
   wait_for(terminal, edit screen, "A rainy Friday")
   terminal.add("\r\r".bytes)
   wait_for(terminal, edit screen, "NEW")
+  terminal.add("fWWAAa ".bytes)
+  wait_for(terminal, edit screen, "130%")
   terminal.add("\rWW ".bytes)
   wait_for(terminal, edit screen, "On the stone")
   wait_for(terminal, edit screen, "0.3")
