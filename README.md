@@ -46,22 +46,31 @@ These hold for calls that return. The oven's cooking and the grading of a pizza 
 panic, and the rest of the game isn't. Every proof stops short of the timer and the drawing, and all but
 the card's stop short of the keys.
 - **Each slice cooks by itself.** Each tick of the game bakes every pizza once, however many there are.
-  What a slice gains depends only on its own position, the heat of the stone there, the recipe and how
-  high the pizza is held. Until it's charcoal, a top that's over the stone always browns, and so does
-  a bottom that's resting on it. A bottom that's off the stone doesn't.
+  What a slice gains depends only on its own position, the heat of the stone there, the recipe, how
+  high the pizza is held and the fire's strength. Until it's charcoal, a top that's over the stone always
+  browns, and so does a bottom that's resting on it. A bottom that's off the stone doesn't.
 - **What browns faster.** Of two like tops that are over the stone, the one nearer the tallest flames
   browns no slower, and nor does a bottom on hotter stone. In the same place, a pepperoni's top browns
   faster than a margherita's, and a funghi's more slowly. By how much is only tested.
+- **The fire's strength is 40%, plus 30 for each burning log,** of three at most. A log goes on with 90
+  seconds to burn, and each tick takes a tick off every burning log. A top gains that percentage of what
+  it would at 100%, rounded down, and a bottom gains the same at any strength.
+- **The fire grows only by a log that's carried to it,** with the middle of the blade inside the oven and
+  within two tiles of the fire. From there a log can always be fed, unless three are burning. Nothing else
+  but time changes the fire. The logs on the pile, on the paddle and fed tonight always add up to six.
+- **A log never passes through a pizza.** The middle of a blade that has one stays three tiles from every
+  pizza's, and moves a step at a time. The log's ends don't count, and may brush a crust.
 - **Browning never reverses.** A new pizza is raw, a tick makes no slice paler, and nothing else that
   the player does in a night changes a slice.
 - **A pizza leaves a cold patch.** A resting pizza takes heat from the tiles within its radius, down to
-  200°C. No other tile loses any, and a cold one recovers in each tick, by a degree at most. Making,
-  moving, serving or binning a pizza changes no tile's heat.
+  200°C. No other tile loses any, and a cold one recovers in each tick, by a degree at most at
+  100% and in proportion at other strengths. Making, moving, serving or binning a pizza changes no tile's
+  heat, and nor does fetching, feeding or returning a log.
 - **No two pizzas overlap, and the paddle's handle, up to the middle of the blade, touches no pizza
   but the one that the blade is under.** Part way through a step, a carried pizza touches no other, and
   the handle touches none but one that the blade is under as the step begins or ends. A step moves each
   end by one tile at most each way, and moves no pizza but the one that's held. The exception is that
-  making a pizza puts the empty paddle straight back on the counter.
+  making a pizza or fetching a log puts the empty paddle straight back on the counter.
 - **The handle comes in through the mouth,** as measured along the middle of the front wall.
 - **The pizza over the blade can always be picked up, lifted, lowered and turned by a slice,** and a held
   one can be set down wherever it's wholly on the stone. Over the stone, lifting it browns its top faster.
@@ -89,12 +98,15 @@ keep the rules above.
 ## What's only tested
 - The oven's shape, where its flames are tallest, how hot its stone gets, and the rates of cooking and
   cooling.
+- How much faster a stronger fire warms cold stone, and the fire that a night opens with.
 - Which tile each slice lies on, and that a turn moves it to its neighbor's.
-- That the paddle can get where it should.
-- That six pizzas fit, and that every possible order can be cooked to three stars in an empty oven.
+- That the paddle can get where it should, and that a log can always go back the way it came.
+- That six pizzas fit, and that every possible order can be cooked to three stars in an empty oven, both
+  as a night opens and over embers.
 - What guests order, when they arrive and how patient they are.
 - That a ticket adopts a spare when it can, and which one. That Enter serves a pizza to its own ticket,
   and a spare to nobody.
 - That the rail says who walked out, and that their number and pizza are free after the three seconds.
 - The card: each slice on its four plates, in color and in digits, and each slice's row against the order.
+- The fire's gauge, how the flames and logs are drawn, the hints, and which refusal is given.
 - The other screens, the rest of what the keys do, and when the clock runs.

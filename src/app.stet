@@ -26,6 +26,11 @@ pub type App {
     @night.now == old @night.now and @night.oven.has_not_cooked_since(old @night.oven)
   }
 
+  // Nor does it change the fire, unless it's to put on a log that has been carried there.
+  claim every method except [tick, open, open_for] {
+    @night.oven.fire == old @night.oven.fire or @night.oven.has_fed_fire_since(old @night.oven)
+  }
+
   // As soon as a guest is served, the screen has their pizza and their order. It's never raw dough.
   claim every method except [open, open_for] {
     @night.visits.size == old @night.visits.size and every i, visit in @night.visits {

@@ -47,8 +47,17 @@ pub fn is_open(point: Point) -> Bool { tile_at(point) is :stone | :counter }
 // A log goes on the fire from this many tiles away.
 const feeding_reach = 2
 
+pub spec fn is_within_reach_of_fire(point: Point) -> Bool {
+  tile_at(point) is :stone and any tile: Point {
+    (x, y) = (tile.x - point.x, tile.y - point.y)
+    tile_at(tile) is :fire and x * x + y * y <= 2 * 2
+  }
+}
+
 // All of the fire counts here, and not only its tallest flames.
 pub fn is_by_the_fire(point: Point) -> Bool {
+  claim result == is_within_reach_of_fire(point)
+
   // One tile of the counter is as near, but the front wall is in the way.
   if tile_at(point) is not :stone { return false }
 

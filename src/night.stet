@@ -100,6 +100,11 @@ pub type Night {
   // Making, moving and serving pizzas take no time, and leave every slice and cold patch alone.
   claim every method except [tick] { @now == old @now and @oven.has_not_cooked_since(old @oven) }
 
+  // Nor do they change the fire, unless a log is carried to it.
+  claim every method except [tick] {
+    @oven.fire == old @oven.fire or @oven.has_fed_fire_since(old @oven)
+  }
+
 spec fn served_id(visit: Visit) -> Int? {
   if visit.status is :served(pizza) { some(pizza.id) } else { none }
 }

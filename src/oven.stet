@@ -74,6 +74,23 @@ pub type Oven {
     pizza.id < @next_id and every i in 0..j { @pizzas[i].id < pizza.id }
   }
 
+  // Each of the night's six logs is on the pile, on the paddle or has joined the fire's first two.
+  claim @woodpile + (if @has_log { 1 } else { 0 }) + (@fire.logs.size - 2) == 6
+  claim @fire.logs.size >= 2
+
+  // A log is alone on the paddle, and is never under a pizza. Nor does it jump one.
+  claim if @has_log {
+    @hold is none and every pizza in @pizzas {
+      not is_within(@paddle.blade, pizza.center, 3) and passes_clear(@paddle, pizza.center)
+    }
+  }
+  claim every method {
+    if old @has_log { is_one_step(old @paddle, @paddle) }
+  }
+
+  // Only time burns a log, and nothing but a log that's carried to the fire changes it otherwise.
+  claim every method except [tick] { @fire == old @fire or @has_fed_fire_since(old self) }
+
   // The paddle never jumps, except when it's drawn out for a new pizza or a log.
   claim every method except [load, fetch_log] { is_one_step(old @paddle, @paddle) }
 
@@ -101,6 +118,15 @@ pub spec fn Oven.is_rid_of(self, id: Int) -> Bool {
   id < @next_id and every pizza in @pizzas { pizza.id != id }
 }
 
+// The log that was on the paddle, beside the fire, has gone on it whole.
+pub spec fn Oven.has_fed_fire_since(self, before: Oven) -> Bool {
+  before.has_log
+    and not @has_log
+    and floor.is_within_reach_of_fire(before.paddle.blade)
+    and @fire.logs == before.fire.logs + [900]
+    and @paddle == before.paddle
+}
+
 // The stone and every slice are as they were, and any new pizza is raw.
 pub spec fn Oven.has_not_cooked_since(self, before: Oven) -> Bool {
   @stone == before.stone and every later in @pizzas {
@@ -111,10 +137,13 @@ pub spec fn Oven.has_not_cooked_since(self, before: Oven) -> Bool {
   }
 }
 
-// Pizzas may have moved, but none has come, gone or browned, and the stone is as it was.
+// Pizzas may have moved, but none has come, gone or browned, and the stone and the logs are as they
+// were.
 pub spec fn Oven.has_only_moved_since(self, before: Oven) -> Bool {
   @next_id == before.next_id
     and @stone == before.stone
+    and @fire == before.fire
+    and @has_log == before.has_log
     and @pizzas.size == before.pizzas.size
     and every i, pizza in @pizzas {
       pizza.id == before.pizzas[i].id and pizza.slices == before.pizzas[i].slices
@@ -364,6 +393,13 @@ pub fn Oven.unload(edit self) -> Pizza {
 
 // Draws the empty paddle out along its handle, and puts a log from the pile on it.
 pub fn Oven.fetch_log(edit self) {
+  claim succeeds == old (not @has_log and @hold is none and @woodpile > 0)
+  claim if succeeds {
+    @has_log and @paddle.blade.y == counter_row and @pizzas == old @pizzas
+  }
+
+  claim if fails { self == old self }
+
   if @has_log { fail Refusal.holding_log }
   if @hold is not none { fail Refusal.holding_pizza }
   if @woodpile == 0 { fail Refusal.empty_woodpile }
@@ -374,6 +410,10 @@ pub fn Oven.fetch_log(edit self) {
 }
 
 pub fn Oven.return_log(edit self) {
+  claim succeeds == old (@has_log and floor.tile_at(@paddle.blade) is :counter)
+  claim if succeeds { @woodpile == old @woodpile + 1 and @pizzas == old @pizzas }
+  claim if fails { self == old self }
+
   if not @has_log { fail Refusal.no_log }
   if @paddle.blade.y < floor.mouth_row { fail Refusal.still_inside }
 
@@ -382,6 +422,18 @@ pub fn Oven.return_log(edit self) {
 }
 
 pub fn Oven.feed_fire(edit self) {
+  claim succeeds
+    == old (@has_log
+      and floor.is_within_reach_of_fire(@paddle.blade)
+      and @fire.strength().percent < 130)
+  claim if succeeds {
+    @has_fed_fire_since(old self)
+      and @fire.strength().percent == old @fire.strength().percent + 30
+      and @pizzas == old @pizzas
+  }
+
+  claim if fails { self == old self }
+
   if not @has_log { fail Refusal.no_log }
   if not floor.is_by_the_fire(@paddle.blade) { fail Refusal.far_from_fire }
   if not @fire.add_log() { fail Refusal.fire_full }
@@ -401,6 +453,7 @@ fn is_rested_on(point: Point, pizzas: [Pizza], hold: Hold?) -> Bool {
 pub spec fn Oven.has_cooked_once_since(self, before: Oven) -> Bool {
   @paddle == before.paddle
     and @hold == before.hold
+    and @has_log == before.has_log
     and @fire.has_burned_once_since(before.fire)
     and @pizzas.size == before.pizzas.size
     and every i, pizza in before.pizzas {

@@ -170,6 +170,20 @@ pub proof fn lifting_hurries_the_top(
   claim held.top == slice.baked(recipe, position, heat, :on_stone, strength).top
 }
 
+pub proof fn the_fire_scales_what_a_top_gains(
+  slice: Slice,
+  recipe: Recipe,
+  position: Point,
+  heat: Heat?,
+  height: Height,
+  strength: Strength,
+) {
+  spec usual_gain = Slice {}.baked(recipe, position, heat, height, :usual).top
+  spec baked = slice.baked(recipe, position, heat, height, strength)
+  claim baked.top == min(slice.top + usual_gain * strength.percent / 100, charcoal)
+  claim baked.bottom == slice.baked(recipe, position, heat, height, :usual).bottom
+}
+
 // A slice after one tick. It's given only its own position, the heat there and the fire's strength,
 // so that nothing else in the oven can affect it.
 pub fn Slice.baked(
