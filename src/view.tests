@@ -2,6 +2,7 @@
 import ./crowd { Guest }
 import ./floor { Point }
 import ./helpers { guests_for, two_rows }
+import ./night { Night }
 import ./order { Order }
 import ./oven { height_of }
 import ./pizza { Recipe }
@@ -727,5 +728,56 @@ test "the help teaches the fire and its keys, and fits the smallest terminal" {
     "Press Enter to cook, or q to quit.",
   ] {
     expect help.lines().any(line => line.ends_with(ending))
+  }
+}
+
+// The fire as the ticket tells it: when each log burns out, and where the others are.
+type Woodshed { ends: List<Int> = [600, 900], pile: Int = 6, is_carrying: Bool = false }
+
+fn Woodshed.burning(self, now: Int) -> List<Int> { @ends.filter(end => end > now) }
+
+fn Woodshed.press(edit self, key: Char, before: Night) {
+  blade = before.oven.paddle.blade
+  is_near = (blade.x <= 5 and 3 <= blade.y <= 14) or blade == Point(4, 2)
+  if key == 'f' and not @is_carrying and before.oven.hold is none and @pile > 0 {
+    (@pile, @is_carrying) = (@pile - 1, true)
+  } else if key == 'b' and @is_carrying and blade.y >= 15 {
+    (@pile, @is_carrying) = (@pile + 1, false)
+  } else if key == ' ' and @is_carrying and is_near and @burning(before.now).size < 3 {
+    @ends.push(before.now + 900)
+    @is_carrying = false
+  }
+}
+
+fn Woodshed.gauge(self, now: Int) -> Text {
+  next = @burning(now).min() else return "40% embers  pile {@pile}"
+  seconds = (next - now + 9) / 10
+  "{40 + 30 * @burning(now).size}% {seconds / 60}:{(seconds % 60).zero_pad(2)}  pile {@pile}"
+}
+
+table Chore | keys: Str | ticks: Int {
+  fetch     | "f"       | 0
+  feed      | "fWWAAa " | 1
+  space     | " "       | 0
+  bring_out | "DDSSb"   | 1
+  bake      | "1dWW "   | 1
+  fumble    | "xc\rb"   | 0
+  wait      | ""        | 299
+}
+
+test "whatever the cook does, the fire and the pile agree with a plain count of the logs" (
+  chores: List<Chore>,
+) {
+  var game = long_night(), shed = Woodshed {}
+  for chore in chores.first_items(10) {
+    for key in chore.keys.chars {
+      shed.press(key, game.app.night)
+      game.press("{key}")
+    }
+
+    if game.app.screen is :served(_, _) { return }
+    game.skip_to(game.app.night.now + chore.ticks)
+    expect game.gauge() == shed.gauge(game.app.night.now)
+    expect game.app.night.oven.has_log == shed.is_carrying
   }
 }
