@@ -46,8 +46,8 @@
   with a pizza on the paddle ("Set that pizza down first."), or else with none on the pile ("The
   woodpile is empty.").
 - A paddle with a log moves as an empty one does, so it doesn't glance off anything, but the middle of
-  its blade stays three tiles from every pizza's. The log's ends, like the blade's rim, don't count, and
-  are drawn over a crust that they brush. A log doesn't burn on the paddle.
+  its blade stays at least three tiles from every pizza's. The log's ends, like the blade's rim, don't
+  count, and are drawn over a crust that they brush. A log doesn't burn on the paddle.
 - With a log on the paddle, `f`, Enter, the numbers, `z`, `x` and `c` only say "There's a log on the
   paddle.", before any other refusal. `b` returns it to the pile from the mouth or the counter.
 - Space feeds the fire when the middle of the blade is inside the oven and within two tiles, in a straight
@@ -70,7 +70,7 @@
 - A pizza with no ticket is a spare, marked `--`. Oldest first, each ticket that needs a pizza adopts
   the oldest spare of its recipe with no slice, top or bottom, more than 2.4 darker than ordered. Too
   pale is no bar, and a burnt spare can still be served by a ticket's number.
-- The hint says to bin a spare that's too dark for any order, which is one with a top or a bottom of 9.5.
+- The hint says to bin a spare that's too dark for any order: one with a top or a bottom of 9.5 or more.
 - A ticket keeps its pizza, made or adopted, until that leaves the oven or the player makes it another,
   even if it burns.
 - A pepperoni's top browns faster than a margherita's, and a funghi's more slowly.

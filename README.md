@@ -33,7 +33,8 @@ log burns out and the logs on the pile, as in `100% 1:00  pile 6`. Without color
 `~`, `^` or `A` from weakest to strongest, and a log is `=`.
 
 To feed the fire, press `f`, carry the log in to within two tiles of the fire, and press Space. Through an
-empty oven, that's `f`, `W` twice, `A` twice, `a` and Space. A log can't slip under a pizza, so keep a lane open.
+empty oven, that's `f`, `W` twice, `A` twice, `a` and Space. A log can't slip under a pizza, so keep a
+lane open.
 
 A guest whose time runs out walks out, and the rail says so for three seconds. Their pizza is a spare,
 marked `--`. After those seconds, a NEW ticket for its recipe adopts it, unless it's too dark for them.
@@ -58,8 +59,8 @@ the card's stop short of the keys.
 - **The fire grows only by a log that's carried to it,** with the middle of the blade inside the oven and
   within two tiles of the fire. From there a log can always be fed, unless three are burning. Nothing else
   but time changes the fire. The logs on the pile, on the paddle and fed tonight always add up to six.
-- **A log never passes through a pizza.** The middle of a blade that has one stays three tiles from every
-  pizza's, and moves a step at a time. The log's ends don't count, and may brush a crust.
+- **A log never passes through a pizza.** The middle of a blade that has one stays at least three tiles from
+  every pizza's, and moves a step at a time. The log's ends don't count, and may brush a crust.
 - **Browning never reverses.** A new pizza is raw, a tick makes no slice paler, and nothing else that
   the player does in a night changes a slice.
 - **A pizza leaves a cold patch.** A resting pizza takes heat from the tiles within its radius, down to
