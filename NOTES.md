@@ -1,10 +1,11 @@
 # Notes
 
 ## Open questions about the spec
-- **May a log be fed through the front wall?** One tile of the counter, at the left and against the wall,
-  is exactly two tiles from the fire's nearest corner. By the ticket's distance alone, Space would feed
-  the fire from there, and no lane would ever be needed. The fire is to grow only by a log that's carried
-  to it, so Space is refused there, as it is farther off.
+- **What should Tab do about a pizza that others have walled in?** The ticket sends the blade under the
+  middle of the next pizza, but the paddle never passes through another (rule 4), and that comes first. So
+  Tab goes only where I could steer the empty blade. If that's under the pizza but short of its middle, it
+  stops as near the middle as it can. If it can't get under the pizza at all, as with the back row of a
+  full oven, it passes over that one without a word. With none left, it says "No other pizza to go to."
 
 ## Rules that must always hold
 1. **Each slice cooks by itself.** Its top browns by how near it is to the flames and how strong they
@@ -28,6 +29,9 @@
     the paddle or has gone on the fire, once.
 14. **A log never passes through a pizza.**
 15. **Fetching or feeding a log changes no slice and warms no stone.** Only time does that.
+16. **A log can't be fed through the front wall,** though one tile of the counter is two tiles from the fire.
+17. **Tab moves and turns no pizza, and picks none up.**
+18. **Tab takes no time on the game's clock, and changes no slice, stone, log or ticket.**
 
 ## Other rules
 - The player steers the blade, and the handle swings by itself to get around what's in front.
@@ -35,6 +39,12 @@
 - The empty blade may slip under one pizza, and slide beneath it from side to side, but can't come out
   of its far side.
 - The blade's rim doesn't count as the paddle, so it may brush beneath a crust without moving that pizza.
+- Tab goes on from the pizza over the blade, even if that's only by its edge, and never to that same one.
+  It leaves the handle as straight as it can. In its round, a walkout's pizza is a spare at once.
+- Tab is refused, and nothing moves, with a pizza on the paddle ("Set that pizza down first."). It does
+  nothing on any screen but the oven's.
+- The line of keys is no wider than the oven and its panel, so it has Tab only from 107 by 34, where the
+  oven is drawn larger. It never has Tab while a log is carried.
 - Making a pizza fetches the paddle to the counter, and the pizza starts in the middle of the mouth.
 - Lifting is holding a pizza up in the dome. A lifted pizza can't pass over another, but may go through
   the mouth. Once it's half way out, the panel says "Held high" in place of "Up in the dome".
@@ -48,7 +58,7 @@
 - A paddle with a log moves as an empty one does, so it doesn't glance off anything, but the middle of
   its blade stays at least three tiles from every pizza's. The log's ends, like the blade's rim, don't
   count, and are drawn over a crust that they brush. A log doesn't burn on the paddle.
-- With a log on the paddle, `f`, Enter, the numbers, `z`, `x` and `c` only say "There's a log on the
+- With a log on the paddle, `f`, Tab, Enter, the numbers, `z`, `x` and `c` only say "There's a log on the
   paddle.", before any other refusal. `b` returns it to the pile from the mouth or the counter.
 - Space feeds the fire when the middle of the blade is inside the oven and within two tiles, in a straight
   line, of any tile of the fire. The paddle stays there. Farther off it says "Take the log to the fire, on
