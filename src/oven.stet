@@ -36,6 +36,7 @@ pub table Refusal | message: Str {
   empty_woodpile  | "The woodpile is empty."
   far_from_fire   | "Take the log to the fire, on the left."
   fire_full       | "The fire is full."
+  no_other_pizza  | "No other pizza to go to."
 }
 
 pub type Oven {

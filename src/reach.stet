@@ -1,8 +1,10 @@
 // The player steers only the blade. This finds a grip to go with it, and swings the handle aside
-// when a pizza or the mouth is in its way. The oven checks each step that's proposed here.
+// when a pizza or the mouth is in its way. It can also find the whole way to a pizza. The oven
+// checks each step that's proposed here.
 import ./floor { Point }
-import ./oven { Oven }
+import ./oven { Oven, Refusal }
 import ./paddle { Paddle }
+import ./pizza { Pizza }
 
 pub table Direction | x: Int | y: Int {
   inward            | 0      | -1
@@ -62,4 +64,59 @@ pub fn slide(edit oven: Oven, direction: Direction) -> Bool {
 
   aside = Point(direction.y, direction.x)
   move_blade_by(edit oven, ahead.plus(aside)) or move_blade_by(edit oven, ahead.minus(aside))
+}
+
+// One step of the empty paddle: the blade goes a tile in some direction, or the handle swings.
+fn steps_from(from: Paddle) -> List<Paddle> {
+  blades = [from.blade] + Direction.all.map(way => from.blade.plus(Point(way.x, way.y)))
+  blades.flat_map(blade => [-1, 0, 1].map(swing => Paddle { blade, grip: from.grip + swing }))
+}
+
+// Each place that the empty paddle can be steered to, and the one that's a step before it.
+fn explore(oven: Oven) -> Map<Paddle, Paddle> {
+  var previous = Map.of_pairs([(oven.paddle, oven.paddle)]), explored = 0
+  while explored < previous.size {
+    from = previous.key_at(explored)
+    for to in steps_from(from) {
+      if not previous.has(to) and oven.has_room_for(to) { previous[to] = from }
+    }
+
+    explored += 1
+  }
+
+  previous
+}
+
+// Of the places under a pizza, the one that's nearest its middle, with the straightest handle.
+fn best_place_under(center: Point, places: [Paddle]) -> Paddle? {
+  places
+    .filter(place => place.is_under(center))
+    .min_by(place => (place.blade.squared_distance(center), (place.grip - place.blade.x).abs()))
+}
+
+fn steer_to(edit oven: Oven, goal: Paddle, previous: Map<Paddle, Paddle>) {
+  var way_back = List<Paddle>(), place = goal
+  while place != oven.paddle {
+    way_back.push(place)
+    place = previous[place]
+  }
+
+  for step in reverse way_back {
+    if not oven.step_to(step) { panic("the place was found to be reachable") }
+  }
+}
+
+// Steers the empty blade under the first of these pizzas that it can get to, around any others.
+pub fn slide_under_first(edit oven: Oven, pizzas: [Pizza]) {
+  if oven.has_log { fail Refusal.holding_log }
+  if oven.hold is not none { fail Refusal.holding_pizza }
+
+  previous = explore(oven)
+  places = previous.keys()
+  for pizza in pizzas {
+    goal = best_place_under(pizza.center, places) else continue
+    return steer_to(edit oven, goal, previous)
+  }
+
+  fail Refusal.no_other_pizza
 }

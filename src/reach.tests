@@ -1,6 +1,7 @@
+import random
 import ./helpers { two_rows }
 import ./oven { capacity }
-import ./pizza { Pizza, Recipe, Spin }
+import ./pizza { Recipe, Spin }
 
 fn slide_by(edit oven: Oven, direction: Direction, tiles: Int) {
   for _ in 0..tiles { _ = slide(edit oven, direction) }
@@ -189,4 +190,86 @@ test "a log can always go back the way it came" (
 
   for direction in reverse way_back { expect slide(edit oven, direction) }
   expect oven.return_log() succeeds
+}
+
+test "the blade finds its way around a pizza to the middle of the one behind it" {
+  var oven = oven_with([Point(14, 4), Point(14, 11)])
+  pizzas = oven.pizzas
+  slide_by(edit oven, :inward, each(0, 7, 9))
+  slide_under_first(edit oven, pizzas)
+  expect oven.paddle.blade == Point(14, 4) and oven.paddle.clears(Point(14, 11))
+
+  slide_under_first(edit oven, pizzas[1..])
+  expect oven.paddle == Paddle { blade: Point(14, 11), grip: 14 } and oven.pizzas == pizzas
+}
+
+test "where the handle can't get to a pizza's middle, the blade stops as near as it can" {
+  var oven = oven_with([Point(7, 5), Point(10, 12)])
+  slide_under_first(edit oven, oven.pizzas)
+  expect oven.paddle.blade == Point(8, 5) and oven.touched() == 0
+}
+
+test "a pizza that's walled in is passed over, and nothing moves if all of them are" {
+  var oven = oven_with(two_rows)
+  before = oven
+  expect slide_under_first(edit oven, before.pizzas[..3]) fails :no_other_pizza
+  expect oven == before
+
+  slide_under_first(edit oven, before.pizzas)
+  expect oven.paddle.blade == two_rows[3]
+}
+
+// Pushes pizzas in at random, bins any that won't go, and leaves the blade wherever it ends up.
+fn jumbled_oven(seed: Int) -> Oven {
+  var oven = Oven.new(), rng = random.new(seed)
+  for _ in 0..capacity {
+    _ = oven.load(:margherita)
+    for _ in 0..2 {
+      slide_by(edit oven, :inward, 4 + rng.below(6))
+      slide_by(edit oven, if rng.below(2) == 0 { :left } else { :right }, rng.below(8))
+    }
+
+    oven.pick_up_or_set_down() catch _ {
+      slide_by(edit oven, :outward, 3)
+      _ = oven.unload()
+    }
+  }
+
+  oven
+}
+
+// Every tile that the player can get the blade to with the arrows, by trying them all.
+fn tiles_by_hand(oven: Oven) -> List<Point> {
+  var untried: List<Oven> = [oven], seen = Set<(Point, Int?)>()
+  while untried.pop() is some(from) {
+    // The handle may come to one tile on either side of a pizza.
+    place = (from.paddle.blade, reachable_grips(from).min())
+    if seen.has(place) { continue }
+    seen.add(place)
+    for direction in Direction.all {
+      var next = from
+      if slide(edit next, direction) { untried.push(next) }
+    }
+  }
+
+  seen.map(place => place.0)
+}
+
+test "the blade gets just as near to each pizza's middle as the player could steer it" {
+  start = jumbled_oven(each(0..20))
+  tiles = tiles_by_hand(start)
+  for pizza in start.pizzas {
+    var oven = copy start
+    match tiles.map(tile => tile.squared_distance(pizza.center)).min() else panic("no tiles") {
+      0 => {
+        slide_under_first(edit oven, [pizza])
+        expect oven.paddle.blade == pizza.center
+      }
+      nearest if nearest < 9 => {
+        slide_under_first(edit oven, [pizza])
+        expect oven.paddle.blade.squared_distance(pizza.center) == nearest
+      }
+      else => expect slide_under_first(edit oven, [pizza]) fails :no_other_pizza
+    }
+  }
 }
