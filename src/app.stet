@@ -97,6 +97,11 @@ pub fn App.work(edit self, move: Move) {
   @night.work(move) catch refusal { @tell(refusal.message) }
 }
 
+pub fn App.go_to_next_pizza(edit self) {
+  @last_notice = none
+  @night.slide_under_first(rail.rest_of_round(@night)) catch refusal { @tell(refusal.message) }
+}
+
 fn App.serve(edit self, number: TicketNumber) {
   // That the guest has just gone matters more than what's on the paddle, even if it's dough.
   if rail.walkouts(@night).any(walkout => walkout.number == number) {

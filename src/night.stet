@@ -267,6 +267,10 @@ pub fn Night.work(edit self, move: Move) {
   }
 }
 
+pub fn Night.slide_under_first(edit self, pizzas: [Pizza]) {
+  reach.slide_under_first(edit @oven, pizzas)
+}
+
 // Puts a raw pizza for this ticket on the paddle.
 pub fn Night.make(edit self, number: TicketNumber) {
   claim succeeds

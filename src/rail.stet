@@ -1,6 +1,7 @@
 // The rail of open tickets, and which pizza is meant for each.
-import ./night { Night, TicketNumber }
+import ./night { Night, TicketNumber, max_tickets }
 import ./order { Order }
+import ./pizza { Pizza }
 
 pub data Slip { number: TicketNumber, order: Order, ticks_left: Int, pizza_id: Size? }
 
@@ -31,4 +32,16 @@ pub fn walkouts(night: Night) -> List<Walkout> {
 // Returns none for a pizza that nobody is waiting for.
 pub fn slip_for(night: Night, pizza_id: Size) -> Slip? {
   slips(night).first_where(slip => slip.pizza_id == some(pizza_id))
+}
+
+// The round goes by ticket number, and then through the spares, oldest first. This is one lap of
+// it, from just after the pizza that's over the blade, and without that one.
+pub fn rest_of_round(night: Night) -> List<Pizza> {
+  oven = night.oven
+  round = oven.pizzas.sorted_by(pizza => {
+    (slip_for(night, pizza.id).map(slip => Int(slip.number)) else max_tickets + 1, pizza.id)
+  })
+
+  here = round.find_where(pizza => oven.paddle.is_under(pizza.center)) else return round
+  round[here + 1..] + round[..here]
 }

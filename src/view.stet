@@ -47,6 +47,7 @@ fn cook(edit app: App) {
   if ui.is_pressed(:char('c')) { app.work(:lift_or_lower) }
   if ui.is_pressed(:char('f')) { app.work(:fetch_log) }
   if ui.is_pressed(:char('b')) { app.work(:bin) }
+  if ui.is_pressed(:tab) { app.go_to_next_pizza() }
   if ui.is_pressed(:enter) { app.use_next_ticket() }
   if is_any_pressed([:char('p'), :char('?'), :escape]) { app.pause() }
   for number in 1..=max_tickets {

@@ -311,12 +311,13 @@ test "the paddle's keys leave the card up, and one q there doesn't quit" {
 }
 
 type Printable = u8 where 32 <= it <= 126
-type Input = letter(Printable) | enter | space | q | escape | arrow | wait | shrink
+type Input = letter(Printable) | enter | tab | space | q | escape | arrow | wait | shrink
 
 fn Game.give(edit self, input: Input) {
   match input {
     :letter(byte) => @press("{Char(byte)}")
     :enter => @press("\r")
+    :tab => @press("\t")
     :space => @press(" ")
     :q => @press("q")
     :escape => @press("\x1b")
@@ -564,7 +565,7 @@ test "a log stops three tiles short of a pizza, and the pizzas' keys only say th
   expect carrying.oven.paddle.blade == Point(15, 13)
   expect carrying.oven.pizzas.map(pizza => pizza.center) == [Point(15, 10)]
 
-  game.press(each("\r", "1", "2", "6", "z", "x", "Z", "X", "c", "f"))
+  game.press(each("\r", "1", "2", "6", "z", "x", "Z", "X", "c", "f", "\t"))
   expect game.message() == "There's a log on the paddle." and game.app.night == carrying
 }
 
@@ -780,4 +781,155 @@ test "whatever the cook does, the fire and the pile agree with a plain count of 
     expect game.gauge() == shed.gauge(game.app.night.now)
     expect game.app.night.oven.has_log == shed.is_carrying
   }
+}
+
+// A rainy Friday with `--seed 3`, as it opens.
+fn rainy_friday() -> Game {
+  var game = Game(App(3))
+  game.press("\r\r")
+  game
+}
+
+fn Game.blade(self) -> Point { @app.night.oven.paddle.blade }
+
+// Presses Tab this many times, and returns where the blade was after each.
+fn Game.make_rounds(edit self, presses: Int) -> List<Point> {
+  var stops = List<Point>()
+  for _ in 0..presses {
+    @press("\t")
+    stops.push(@blade())
+  }
+
+  stops
+}
+
+test "Tab is refused in an empty oven, and with a pizza on the paddle" {
+  var game = rainy_friday()
+  game.press("\t")
+  expect game.message() == "No other pizza to go to." and game.blade() == Point(14, 18)
+
+  game.press(each("\r", "\rWWc", "\rWWA 1"))
+  holding = game.app.night
+  game.press("\t")
+  expect game.message() == "Set that pizza down first." and game.app.night == holding
+  expect holding.oven.hold is not none
+}
+
+test "Tab slides the blade under the only pizza, and then has no other to go to" {
+  var game = rainy_friday()
+  game.press("\rdWW SS\t")
+  expect game.blade() == Point(15, 10) and game.app.night.oven.hold is none
+  expect game.screen().contains("On the stone") and game.screen().contains("0.0 0.0")
+
+  game.press(each("", "ss"))
+  under = game.app.night
+  game.press("\t")
+  expect game.message() == "No other pizza to go to." and game.app.night == under
+}
+
+test "Tab goes on from the pizza over the blade, or else starts with a ticket's and not a spare" {
+  (spare, first) = (Point(10, 10), Point(20, 10))
+  var game = rainy_friday()
+  game.press("\rWWA 1WWD ")
+  expect game.app.night.oven.pizzas.map(pizza => pizza.center) == [spare, first]
+  expect game.make_rounds(2) == [spare, first]
+
+  game.press("SS")
+  expect game.make_rounds(1) == [first]
+}
+
+test "Tab goes by ticket number, and leaves the pizzas as they lay" {
+  var game = Game(App(3))
+  game.press("ss\r\r")
+  game.skip(10)
+  expect game.slip(2).starts_with("#2 Pia ")
+
+  game.press("2WWA {each("", "x")}1WWD SS")
+  pizzas = game.app.night.oven.pizzas
+  expect game.make_rounds(3) == [pizzas[1].center, pizzas[0].center, pizzas[1].center]
+  expect game.app.night.oven.pizzas == pizzas
+}
+
+test "Tab visits the spares after the tickets, oldest first" {
+  var game = three_tickets()
+  game.press("2WWDDw 2WWAAw 2WWdddWww 1WWaaaWww ")
+  [old_spare, new_spare, second, first] =
+    game.app.night.oven.pizzas.map(pizza => pizza.center) else panic("four were made")
+
+  expect game.make_rounds(5) == [second, old_spare, new_spare, first, second]
+}
+
+test "a walkout's pizza goes with the spares, and a new guest's by their number" {
+  var guests = guests_for([:funghi, :margherita, :pepperoni]), app = App(0)
+  (guests[0].patience, guests[1].gap) = (10, 50)
+  app.open_for(guests)
+  app.resume()
+  app.tick()
+  var game = Game(app)
+  (adas, beas, carlos) = (Point(8, 10), Point(20, 10), Point(14, 10))
+  game.press("1WWAaa 2WWDdd SS")
+  game.skip(1)
+  expect game.slip(1).contains("Ada walked out") and game.make_rounds(2) == [beas, adas]
+
+  game.skip(5)
+  game.press("1WW SS")
+  expect game.slip(1).starts_with("#1 Carlo") and game.make_rounds(3) == [carlos, beas, adas]
+}
+
+test "in a full oven, Tab goes round the front row and passes over the pizzas behind it" {
+  var game = long_night()
+  for keys in ["AaaWW", "WW", "DddWW", "Aaaw", "Dddw", ""] { game.press("1Www{keys} ") }
+  expect game.make_rounds(4) == two_rows[3..] + [two_rows[3]]
+}
+
+test "Tab is refused with a log on the paddle, and works once that's back on the pile" {
+  var game = rainy_friday()
+  game.press("\rdWW f\t")
+  expect game.message() == "There's a log on the paddle." and game.gauge().ends_with("pile 5")
+
+  game.press("b\t")
+  expect game.blade() == Point(15, 10) and game.gauge().ends_with("pile 6")
+}
+
+test "a Tab that works clears the last refusal" {
+  var game = rainy_friday()
+  game.press("\rdWW SSx")
+  expect game.message() == "Slide the blade under a pizza first."
+
+  game.press("\t")
+  expect game.message() == "Turn the pale side to the fire now and then."
+}
+
+test "a pizza that's turned and fetched by way of Tab earns three stars, and Tab leaves its card" {
+  var game = rainy_friday()
+  game.press("\rdWW SS")
+  game.skip(21)
+  game.press("\tXSS")
+  game.skip(21)
+  game.press("\t SS\r")
+  card = game.screen()
+  expect card.contains("Rosa's Margherita") and card.contains("★★★  Perfetto!  $20")
+
+  game.press("\t")
+  expect game.screen() == card
+}
+
+test "Tab does nothing on the menu, the help, a card or the takings" {
+  (seconds, keys, heading) = each(
+    (0, "p", "HOW TO COOK"),
+    (0, "\r", "Bea's Funghi"),
+    (60, "", "CLOSING TIME"),
+    (60, "n", "kind of night"),
+  )
+
+  // Ada's pizza is left in the oven, so that there's one to go to.
+  var game = three_tickets()
+  game.press("1WWW 2")
+  game.bake_briefly()
+  if keys != "\r" { game.press("b") }
+  game.skip(seconds)
+  game.press(keys)
+  (screen, night) = (game.screen(), game.app.night)
+  game.press("\t")
+  expect screen.contains(heading) and game.screen() == screen and game.app.night == night
 }
