@@ -13,6 +13,7 @@ or with NO_COLOR set, each slice is drawn as a digit for its browning, and cold 
 | Key | What it does |
 |-|-|
 | arrows, or w a s d | Move the paddle. With Shift it goes four times as far |
+| Tab | Slide the empty blade under the middle of the next pizza |
 | Space | Pick up the pizza over the blade, or set it down. With a log, feed the fire. On a served pizza's card, close it |
 | z x | Turn that pizza by a slice. With Shift it goes half way round |
 | c | Lift it into the dome, where only the top browns, or lower it |
@@ -25,6 +26,11 @@ or with NO_COLOR set, each slice is drawn as a digit for its browning, and cold 
 Browning runs from 0.0 to 9.9. A pizza earns three stars and $20 if its worst slice is within 0.7 of
 the order on both sides, two and $14 within 1.4, and one and $8 within 2.4. Otherwise it's sent back.
 
+Tab makes your rounds: by ticket number, then through the spares, oldest first, and round again. It goes
+on from the pizza over the blade, or else starts at the beginning. It goes only where you could steer the
+blade yourself. So if other pizzas are in the way, it stops as near the middle as it can, and it passes
+over a pizza that's walled in.
+
 The fire burns down. Its strength is 40% for the embers, which never go out, plus 30 for each burning
 log, and it holds three. A log burns for 90 seconds. Each night opens with two burning, which have 60
 and 90 seconds left, and six more on the woodpile. The strength scales how fast tops brown and cold stone
@@ -34,7 +40,7 @@ log burns out and the logs on the pile, as in `100% 1:00  pile 6`. Without color
 
 To feed the fire, press `f`, carry the log in to within two tiles of the fire, and press Space. Through an
 empty oven, that's `f`, `W` twice, `A` twice, `a` and Space. A log can't slip under a pizza, so keep a
-lane open.
+lane open. Nor can it be fed through the front wall.
 
 A guest whose time runs out walks out, and the rail says so for three seconds. Their pizza is a spare,
 marked `--`. After those seconds, a NEW ticket for its recipe adopts it, unless it's too dark for them.

@@ -11,15 +11,15 @@ import ./scene
 
 const title = "SIX PIZZAS, ONE FIRE"
 
-const key_help =
-  "←↑↓→ move  Space pick/set  z x turn  c lift  Enter make/serve  f log  b bin  p help"
+const pizza_key_help = "Space pick/set  z x turn  c lift  Enter make/serve  f log  b bin  p help"
 
 const log_key_help = "←↑↓→ move  Space feed the fire  b put the log back  p help"
 
-// At 80 columns, there's just one cell between the keys.
+// At 80 columns, there's no room for Tab, and just one cell between the other keys.
 fn key_line(oven: Oven, columns: Int) -> Text {
   if oven.has_log { return log_key_help }
-  if key_help.char_count() <= columns { key_help } else { key_help.replace("  ", "│") }
+  line = "←↑↓→ move  Tab next pizza  {pizza_key_help}"
+  if line.char_count() <= columns { line } else { "←↑↓→ move  {pizza_key_help}".replace("  ", "│") }
 }
 
 // The most pixels to a tile that leave room for the rest.

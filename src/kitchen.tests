@@ -80,3 +80,14 @@ test "the line of keys has f, and then the keys for the log that's carried" {
     .trim_end()
     .ends_with("Space feed the fire  b put the log back  p help")
 }
+
+test "the line of keys has Tab wherever the oven is drawn larger" {
+  (columns, rows) = each((107, 34), (200, 60))
+  expect render(busy_night(), none, :symbols, columns, rows)
+    .text()
+    .trim_end()
+    .ends_with(
+      "\n←↑↓→ move  Tab next pizza  Space pick/set  z x turn  c lift  Enter make/serve  "
+        + "f log  b bin  p help"
+    )
+}

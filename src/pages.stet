@@ -58,6 +58,7 @@ pub fn menu(chosen: Crowd, look: Look) -> Frame {
 
 const keys = [
   ("arrows, wasd", "Move the paddle. With Shift it goes four times as far."),
+  ("Tab", "Slide the blade under the next pizza that it can reach."),
   ("Space", "Pick up the pizza over the blade, or set it down."),
   ("z x", "Turn it by a slice. With Shift it goes half way round."),
   ("c", "Lift it into the dome to brown the top, or lower it."),
@@ -72,11 +73,9 @@ const advice = """
   Flames brown the tops that are nearest, so turn each pizza.
   The stone browns the bottoms and goes cold doing it. Blue stone is cold.
   The paddle can't pass through a pizza. Go around, or move it aside.
-
   The fire is 40%, plus 30 for each log. It holds three, and each lasts 1:30.
   A weak fire browns tops and warms stone slowly. No log fits under a pizza.
   The top line has its strength, the time until it drops, and the woodpile.
-
   Browning runs from 0.0 to 9.9, and never goes back.
   A pizza is only as good as its worst slice, top or bottom:
   ★★★ within 0.7 of the order    ★★☆ within 1.4    ★☆☆ within 2.4
@@ -87,8 +86,8 @@ pub fn help() -> Frame {
   put_centered(edit frame, 0, "HOW TO COOK", heading)
   for index, line in advice.lines() { frame.put(4, 2 + index, line, plain) }
   for index, (key, action) in keys {
-    frame.put(4, 14 + index, key, strong)
-    frame.put(19, 14 + index, action, plain)
+    frame.put(4, 12 + index, key, strong)
+    frame.put(19, 12 + index, action, plain)
   }
 
   put_centered(edit frame, 23, "The clock has stopped. Press Enter to cook, or q to quit.", heading)

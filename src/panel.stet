@@ -87,8 +87,9 @@ pub fn render(night: Night) -> Frame {
   if oven.touched() is some(index) {
     draw_close_look(edit frame, divider + 1, night, index)
   } else {
-    frame.put(0, divider + 3, "Slide the blade under a", faint)
-    frame.put(0, divider + 4, "pizza to check on it.", faint)
+    frame.put(0, divider + 3, "Press Tab, or slide the", faint)
+    frame.put(0, divider + 4, "blade under a pizza,", faint)
+    frame.put(0, divider + 5, "to check on it.", faint)
   }
 
   if oven.stone.heat_at(oven.paddle.blade) is some(heat) {

@@ -817,7 +817,10 @@ test "Tab is refused in an empty oven, and with a pizza on the paddle" {
 
 test "Tab slides the blade under the only pizza, and then has no other to go to" {
   var game = rainy_friday()
-  game.press("\rdWW SS\t")
+  game.press("\rdWW SS")
+  expect game.screen().contains("Press Tab, or slide the")
+
+  game.press("\t")
   expect game.blade() == Point(15, 10) and game.app.night.oven.hold is none
   expect game.screen().contains("On the stone") and game.screen().contains("0.0 0.0")
 
@@ -932,4 +935,15 @@ test "Tab does nothing on the menu, the help, a card or the takings" {
   (screen, night) = (game.screen(), game.app.night)
   game.press("\t")
   expect screen.contains(heading) and game.screen() == screen and game.app.night == night
+}
+
+test "the help names every key, and has a blank line above its last" {
+  var game = rainy_friday()
+  game.press("p\t")
+  lines = game.screen().lines().map(line => "{line}")
+  expect lines[12..22].map(line => "{line[..19].trim()}")
+    == ["arrows, wasd", "Tab", "Space", "z x", "c", "Enter", "1 to 6", "f", "b", "p, Esc, q"]
+  expect lines[13].ends_with("Slide the blade under the next pizza that it can reach.")
+  expect lines[11].is_blank() and lines[22].is_blank()
+  expect lines[23].trim() == "The clock has stopped. Press Enter to cook, or q to quit."
 }

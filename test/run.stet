@@ -37,6 +37,10 @@ fn main() {
   terminal.add("\rWW ".bytes)
   wait_for(terminal, edit screen, "On the stone")
   wait_for(terminal, edit screen, "0.3")
+  terminal.add("SS".bytes)
+  wait_for(terminal, edit screen, "Press Tab")
+  terminal.add("\t".bytes)
+  wait_for(terminal, edit screen, "On the stone")
   terminal.add(" SS\r".bytes)
   wait_for(terminal, edit screen, "Sent back")
   terminal.add("qq".bytes)
