@@ -78,6 +78,9 @@ the card's stop short of the keys.
   the handle touches none but one that the blade is under as the step begins or ends. A step moves each
   end by one tile at most each way, and moves no pizza but the one that's held. The exception is that
   making a pizza or fetching a log puts the empty paddle straight back on the counter.
+- **Tab moves nothing but the empty paddle.** It moves, turns and picks up no pizza, takes no time, and
+  changes no slice, stone, log or ticket. If the paddle moves, its blade ends up under a pizza. Which
+  pizza, and how near its middle, is only tested.
 - **The handle comes in through the mouth,** as measured along the middle of the front wall.
 - **The pizza over the blade can always be picked up, lifted, lowered and turned by a slice,** and a held
   one can be set down wherever it's wholly on the stone. Over the stone, lifting it browns its top faster.
@@ -100,7 +103,7 @@ the card's stop short of the keys.
 
 ## What's checked as the game runs
 The oven tests each step of the paddle, and refuses one that would hit something. That test is proved to
-keep the rules above.
+keep the rules above. Tab moves the paddle by those same steps.
 
 ## What's only tested
 - The oven's shape, where its flames are tallest, how hot its stone gets, and the rates of cooking and
@@ -108,6 +111,7 @@ keep the rules above.
 - How much faster a stronger fire warms cold stone, and the fire that a night opens with.
 - Which tile each slice lies on, and that a turn moves it to its neighbor's.
 - That the paddle can get where it should, and that a log can always go back the way it came.
+- The order of Tab's round, and that Tab gets as near each pizza's middle as the arrows could.
 - That six pizzas fit, and that every possible order can be cooked to three stars in an empty oven, both
   as a night opens and over embers.
 - What guests order, when they arrive and how patient they are.

@@ -98,6 +98,14 @@ pub fn App.work(edit self, move: Move) {
 }
 
 pub fn App.go_to_next_pizza(edit self) {
+  // It takes no time, and changes no ticket, pizza, stone or log.
+  claim @night.now == old @night.now and @night.visits == old @night.visits
+  claim @night.oven.has_moved_only_the_paddle_since(old @night.oven)
+
+  // The paddle stays where it was, unless it's empty and ends up under a pizza.
+  claim @night.oven.paddle == old @night.oven.paddle
+    or (@night.oven.hold is none and not @night.oven.has_log and @night.oven.touched() is not none)
+
   @last_notice = none
   @night.slide_under_first(rail.rest_of_round(@night)) catch refusal { @tell(refusal.message) }
 }

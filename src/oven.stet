@@ -151,6 +151,15 @@ pub spec fn Oven.has_only_moved_since(self, before: Oven) -> Bool {
     }
 }
 
+// No pizza has moved, turned, browned or been picked up, and the stone and the logs are as they
+// were.
+pub spec fn Oven.has_moved_only_the_paddle_since(self, before: Oven) -> Bool {
+  @has_only_moved_since(before)
+    and @pizzas == before.pizzas
+    and @hold == before.hold
+    and @woodpile == before.woodpile
+}
+
 spec fn nothing_collides(paddle: Paddle, pizzas: [Pizza]) -> Bool {
   every j in 0..pizzas.size {
     (is_within(paddle.blade, pizzas[j].center, 3) or passes_clear(paddle, pizzas[j].center))
@@ -280,6 +289,7 @@ pub fn Oven.step_to(edit self, to: Paddle) -> Bool {
   claim (@paddle.grip - old @paddle.grip).abs() <= 1
     and is_within(@paddle.blade, old @paddle.blade, 2)
   claim @has_only_moved_since(old self)
+  claim if @hold is none { @has_moved_only_the_paddle_since(old self) }
   claim every i, pizza in old @pizzas { @hold?.index == some(i) or @pizzas[i] == pizza }
   claim @hold == old @hold
     and if @hold is some(hold) {

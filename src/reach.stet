@@ -3,7 +3,7 @@
 // checks each step that's proposed here.
 import ./floor { Point }
 import ./oven { Oven, Refusal }
-import ./paddle { Paddle }
+import ./paddle { Paddle, is_within }
 import ./pizza { Pizza }
 
 pub table Direction | x: Int | y: Int {
@@ -89,25 +89,42 @@ fn explore(oven: Oven) -> Map<Paddle, Paddle> {
 
 // Of the places under a pizza, the one that's nearest its middle, with the straightest handle.
 fn best_place_under(center: Point, places: [Paddle]) -> Paddle? {
+  claim if result is some(place) { is_within(place.blade, center, 3) }
+
   places
     .filter(place => place.is_under(center))
     .min_by(place => (place.blade.squared_distance(center), (place.grip - place.blade.x).abs()))
 }
 
 fn steer_to(edit oven: Oven, goal: Paddle, previous: Map<Paddle, Paddle>) {
+  require oven.hold is none
+  claim oven.has_moved_only_the_paddle_since(old oven) and oven.paddle == goal
+
   var way_back = List<Paddle>(), place = goal
   while place != oven.paddle {
+    invariant (way_back.first() else place) == goal
+
     way_back.push(place)
     place = previous[place]
   }
 
-  for step in reverse way_back {
+  for index, step in reverse way_back {
+    invariant oven.paddle == (way_back.get(index) else place)
+
     if not oven.step_to(step) { panic("the place was found to be reachable") }
   }
 }
 
 // Steers the empty blade under the first of these pizzas that it can get to, around any others.
 pub fn slide_under_first(edit oven: Oven, pizzas: [Pizza]) {
+  claim oven.has_moved_only_the_paddle_since(old oven)
+  claim if fails { oven == old oven }
+  claim if succeeds {
+    oven.hold is none
+      and not oven.has_log
+      and any pizza in pizzas { is_within(oven.paddle.blade, pizza.center, 3) }
+  }
+
   if oven.has_log { fail Refusal.holding_log }
   if oven.hold is not none { fail Refusal.holding_pizza }
 
