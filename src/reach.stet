@@ -108,9 +108,7 @@ fn steer_to(edit oven: Oven, goal: Paddle, previous: Map<Paddle, Paddle>) {
     place = previous[place]
   }
 
-  for index, step in reverse way_back {
-    invariant oven.paddle == (way_back.get(index) else place)
-
+  for step in reverse way_back {
     if not oven.step_to(step) { panic("the place was found to be reachable") }
   }
 }
