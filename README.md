@@ -49,9 +49,13 @@ Press Enter twice to get to the oven. For your first pizza, press Enter, `d`, `W
 After 21 seconds press `X`. After 21 more, press Space, `S` twice and Enter.
 
 ## What's proved
-These hold for calls that return. The oven's cooking and the grading of a pizza are proved never to
-panic, and the rest of the game isn't. Every proof stops short of the timer and the drawing, and all but
-the card's stop short of the keys.
+The game's clock runs in ticks, ten to a second. These rules share three gaps:
+- The timer, the drawing and which key does what are only tested, except that only Space closes a card.
+- Cooking and grading are proved never to crash. The rest of the game isn't.
+- It's proved where the paddle can't go, but not that it can get anywhere. In a rare layout the empty blade
+  does get stuck (see REVIEWS.md). Making a pizza or fetching a log frees it.
+
+The rules:
 - **Each slice cooks by itself.** Each tick of the game bakes every pizza once, however many there are.
   What a slice gains depends only on its own position, the heat of the stone there, the recipe, how
   high the pizza is held and the fire's strength. Until it's charcoal, a top that's over the stone always
@@ -60,8 +64,8 @@ the card's stop short of the keys.
   browns no slower, and nor does a bottom on hotter stone. In the same place, a pepperoni's top browns
   faster than a margherita's, and a funghi's more slowly. By how much is only tested.
 - **The fire's strength is 40%, plus 30 for each burning log,** of three at most. A log goes on with 90
-  seconds to burn, and each tick takes a tick off every burning log. A top gains that percentage of what
-  it would at 100%, rounded down, and a bottom gains the same at any strength.
+  seconds to burn, and each tick takes a tick off every burning log. A top browns in proportion to the
+  strength, rounded down. On equally hot stone, a bottom browns the same at any strength.
 - **The fire grows only by a log that's carried to it,** with the middle of the blade inside the oven and
   within two tiles of the fire. From there a log can always be fed, unless three are burning. Nothing else
   but time changes the fire. The logs on the pile, on the paddle and fed tonight always add up to six.
@@ -70,17 +74,17 @@ the card's stop short of the keys.
 - **Browning never reverses.** A new pizza is raw, a tick makes no slice paler, and nothing else that
   the player does in a night changes a slice.
 - **A pizza leaves a cold patch.** A resting pizza takes heat from the tiles within its radius, down to
-  200°C. No other tile loses any, and a cold one recovers in each tick, by a degree at most at
-  100% and in proportion at other strengths. Making, moving, serving or binning a pizza changes no tile's
+  200°C. No other tile loses any. A bare, cold tile warms in each tick, but by no more than 1°C with the
+  fire at 100%, 0.4°C at 40%, and so on. Making, moving, serving or binning a pizza changes no tile's
   heat, and nor does fetching, feeding or returning a log.
-- **No two pizzas overlap, and the paddle's handle, up to the middle of the blade, touches no pizza
-  but the one that the blade is under.** Part way through a step, a carried pizza touches no other, and
-  the handle touches none but one that the blade is under as the step begins or ends. A step moves each
-  end by one tile at most each way, and moves no pizza but the one that's held. The exception is that
-  making a pizza or fetching a log puts the empty paddle straight back on the counter.
+- **No two pizzas overlap, and the paddle touches no pizza but the one that its blade is under.** The
+  blade's rim doesn't count, and may brush a crust. The paddle moves in steps of one tile, and moves no
+  pizza but the one that it holds. Even part way through a step, neither the handle nor a carried pizza
+  clips another pizza. The one jump is that making a pizza or fetching a log puts the empty paddle straight
+  back on the counter.
 - **Tab moves nothing but the empty paddle.** It moves, turns and picks up no pizza, takes no time, and
-  changes no slice, stone, log or ticket. If the paddle moves, its blade ends up under a pizza. Which
-  pizza, and how near its middle, is only tested.
+  changes no slice, stone, log or ticket. If the paddle moves, its blade ends up under a pizza. That it
+  moves at all, to which pizza, and how near the middle, are only tested.
 - **The handle comes in through the mouth,** as measured along the middle of the front wall.
 - **The pizza over the blade can always be picked up, lifted, lowered and turned by a slice,** and a held
   one can be set down wherever it's wholly on the stone. Over the stone, lifting it browns its top faster.
@@ -92,14 +96,15 @@ the card's stop short of the keys.
   No two tickets share a pizza.
 - **No ticket adopts a pizza that's already too dark to earn it a star.**
 - **For three seconds after a guest's time runs out, no other ticket has their number or their pizza.**
+  You can still serve that pizza to another guest, by pressing that guest's number.
 - **A pizza's stars are those of its worst slice,** and it pays the price above, which is nothing if any
   slice is raw or charcoal. The night's dollars and stars are the sums for the pizzas that were served.
 - **Serving a guest brings up the card for their pizza and their order.** What the card draws from those
   is only tested.
 - **No key but Space closes the card,** short of quitting. Leaving the help that covers it returns to it.
 - **A guest's patience starts with their ticket,** whose number no other waiting guest has. Unless
-  they're served, they walk out just when it ends. A tick closes the night just when every guest is
-  served or gone.
+  they're served, they walk out just when it ends. The clock never ends the night while a guest is waiting
+  or still to come, and ends it once none is. That the last guest's card leads to the takings is only tested.
 
 ## What's checked as the game runs
 The oven tests each step of the paddle, and refuses one that would hit something. That test is proved to
