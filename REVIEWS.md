@@ -1,5 +1,44 @@
 # Reviews
 
+## 2027-01-08, second review, of the same code
+One new bug, in the drawing. The stuck blade, in the review below, is still there.
+
+### Bug: in 256 colors, a cold patch is gray like the hot stone around it
+**Input.** Run `env -u COLORTERM TERM=xterm-256color tmp/main --seed 3`. Press Enter three times, `d`,
+`W` twice and Space. After 25 seconds, press Space, `S` twice and `b`, and look at where the pizza lay.
+
+**The right answer.** A blue patch. README.md says that the stone "goes cold (blue)", and the help and
+the hint both tell the player to go by that. The stone there is 314°C, down from about 385. In 10 seconds
+it browns the next pizza's bottom to 1.0, where fresh stone gives 1.5. The same keys do leave a blue patch
+with `COLORTERM=truecolor`, and a patch of `.` with NO_COLOR.
+
+**What it did.** Nothing on the floor is blue. The patch is dark gray (78, 78, 78), and the fully hot
+stone on the oven's right is dark gray too (58, 58, 58). Stone is blue only below about 305°C. So the
+patch that README.md's first pizza leaves loses its blue after about 8 seconds, though in true color it's
+still blue after 24.
+
+### For the owner to decide
+- **Should the panel name a spare's recipe?** It says only "spare", and without color all three recipes
+  look alike. Yet a spare can be served only to a ticket for its recipe.
+- **Should a refusal go once it's no longer true?** Serve the only waiting guest, and press Enter within
+  a tenth of a second of closing the card. For three seconds the game says "Every ticket has its pizza
+  already.", while the rail's only ticket is NEW.
+- **Two pizzas are enough for Tab to pass one over,** which bears on NOTES.md's open question. After
+  `1WDddwdddww_ 1WwwD_` (`_` is Space), it says "No other pizza to go to." That's the only such layout
+  of the 15,625 that two newly made pizzas can be put in.
+
+### What I tried, and found right
+- Traps that would last all night, in a scratch model of the paddle's moves. I searched every run of
+  arrows with a log in 127,000 layouts of up to six pizzas, and with a pizza, held anywhere under it, in
+  over 500,000. A log could always come out, and a pizza could always come out or be set down. The model
+  found the stuck empty blade 36 times, each after a pizza was moved, and the blade could always get back
+  under a pizza. I replayed one of those in the built program, and it agreed.
+- A whole Payday Friday in real time, from the largest seed, and the start of the next night. The panel's
+  stars, the cards and the takings agreed.
+- A slice from raw to charcoal in 256 colors. It's never drawn paler.
+- Ctrl-Z and `fg`, closing the terminal, piped output, TERM unset or `dumb`, `vt100` or `linux`, and sizes
+  of 0 by 0, 1 by 1 and 1000 by 500. A terminal that can't keep up slows the game's clock.
+
 ## 2027-01-08, at "Prune an invariant that the proof doesn't need"
 One bug, which is rare and loses no pizza.
 
