@@ -1,3 +1,5 @@
+import colors { ColorSupport }
+import extra/tui { Color, Frame }
 import ./crowd { Guest }
 import ./floor { Point }
 import ./night { Night }
@@ -43,4 +45,41 @@ pub fn set_down_at(edit night: Night, spot: Point) {
   depth = night.oven.paddle.blade.y - spot.y
   for _ in 0..depth { night.work(:slide(:inward)) }
   night.work(:pick_up_or_set_down)
+}
+
+// The numbers from 16 to 231 are a cube of these levels, and those above it are grays.
+const cube_levels = [0, 95, 135, 175, 215, 255]
+
+fn is_blue(color: Color) -> Bool {
+  (red, green, blue) = match color {
+    :rgb(r, g, b) => (Int(r), Int(g), Int(b))
+    :numbered(number) if 16 <= number <= 231 => {
+      place = Int(number) - 16
+      (cube_levels[place / 36], cube_levels[place / 6 % 6], cube_levels[place % 6])
+    }
+    else => return false
+  }
+
+  blue > 2 * red and blue >= green + 30
+}
+
+// Sends a frame to a terminal that has these colors, and returns the cells with a blue half.
+pub fn blue_cells(frame: Frame, palette: ColorSupport) -> Set<Point> {
+  var display = tui.Display.new(tui.Modes { palette })
+  var terminal = tui.Pane.new(frame.columns, frame.rows, 0), cells = Set<Point>()
+  _ = terminal.push(display.draw(frame))
+  for row, runs in terminal.frame(0).runs() {
+    var column = 0
+    for run in runs {
+      for char in run.text.chars {
+        if is_blue(run.style.background) or (char == '▀' and is_blue(run.style.color)) {
+          cells.add(Point(column, row))
+        }
+
+        column += 1
+      }
+    }
+  }
+
+  cells
 }

@@ -1,7 +1,8 @@
 // A Session runs the view with no terminal.
+import colors { ColorSupport }
 import ./crowd { Guest }
 import ./floor { Point }
-import ./helpers { guests_for, two_rows }
+import ./helpers { blue_cells, guests_for, two_rows }
 import ./night { Night }
 import ./order { Order }
 import ./oven { height_of }
@@ -946,4 +947,38 @@ test "the help names every key, and has a blank line above its last" {
   expect lines[13].ends_with("Slide the blade under the next pizza that it can reach.")
   expect lines[11].is_blank() and lines[22].is_blank()
   expect lines[23].trim() == "The clock has stopped. Press Enter to cook, or q to quit."
+}
+
+// The oven's tiles that have some blue on them. Each is two cells wide, below the top line.
+fn Game.blue_tiles(self, palette: ColorSupport) -> Set<Point> {
+  cells = blue_cells(render(@app, :colors, 80, 24), palette)
+  Set.of(cells.filter(cell => cell.x < 54).map(cell => Point(cell.x / 2, cell.y - 1)))
+}
+
+test "in 256 colors as in true color, the stone is blue just where a pizza lay" {
+  var game = rainy_friday()
+  game.press("\rdWW ")
+  game.skip(25)
+  pizza = game.app.night.oven.pizzas[0]
+  game.press(" SSb")
+  blue = game.blue_tiles(each(:ansi256, :true_color))
+  expect blue.size == 21 and blue.all(tile => pizza.covers(tile))
+  expect game.screen().lines()[9..14].map(line => line[26..36]) == [
+    "  ......  ",
+    "..........",
+    "..........",
+    "..........",
+    "  ......  ",
+  ]
+}
+
+test "the patch that README.md's first pizza leaves is blue after 15 seconds, and not after 60" {
+  palette: ColorSupport = each(:ansi256, :true_color)
+  var game = rosas_card()
+  game.press(" ")
+  game.skip(15)
+  expect game.degrees_at(Point(15, 10)) == 324 and game.blue_tiles(palette).has(Point(15, 10))
+
+  game.skip(45)
+  expect game.degrees_at(Point(15, 10)) == 367 and game.blue_tiles(palette).is_empty()
 }
