@@ -1,4 +1,7 @@
+import random
+import ./helpers { blue_cells }
 import ./reach { Direction }
+import ./stone { full_heat }
 
 fn drawn(oven: Oven, scale: Int, look: Look) -> Frame {
   (width, height) = size(scale)
@@ -111,4 +114,43 @@ test "a carried log is drawn on the blade, even between two pizzas" {
   (column, row) = cell_of(area, blade)
   expect symbols(oven, scale).lines()[row][column - 1..column + 3] == "===="
   expect oven_pixel(oven, F64(blade.x), F64(blade.y), 0).color == bark
+}
+
+// A pizza bakes somewhere, and is then held a little way off, so that it may shade its patch.
+fn oven_with_patch(edit rng: random.Rng) -> Oven {
+  var oven = Oven.new()
+  if rng.below(2) == 0 { feed(edit oven) }
+  _ = oven.load(:margherita)
+  slide_by(edit oven, :inward, 6 + rng.below(10))
+  slide_by(edit oven, if rng.below(2) == 0 { :left } else { :right }, rng.below(12))
+  oven.pick_up_or_set_down()
+  for _ in 0..rng.below(600) { oven.tick() }
+
+  oven.lift_or_lower()
+  slide_by(edit oven, Direction.all[rng.below(4)], 2 + rng.below(6))
+  for _ in 0..rng.below(200) { oven.tick() }
+  oven
+}
+
+// The cell is over a tile that, like all its neighbors, has lost no heat.
+fn is_fully_hot(stone: Stone, cell: Point, scale: Int) -> Bool {
+  middle = Point(cell.x / scale, cell.y * 2 / scale)
+  every y in -1..=1 {
+    every x in -1..=1 {
+      tile = middle.plus(Point(x, y))
+      stone.heat_at(tile) is none or stone.heat_at(tile) == full_heat(tile)
+    }
+  }
+}
+
+test "in any colors, stone is blue wherever it's marked cold without them, and never fully hot" {
+  var rng = random.new(each(0..40))
+  (oven, scale) = (oven_with_patch(edit rng), 2 + rng.below(3))
+  blue = blue_cells(drawn(oven, scale, :colors), each(:ansi256, :true_color))
+  expect blue.all(cell => not is_fully_hot(oven.stone, cell, scale))
+  for row, line in symbols(oven, scale).lines() {
+    for column, symbol in line.bytes {
+      if symbol is '.' | ':' { expect blue.has(Point(column, row)) }
+    }
+  }
 }
