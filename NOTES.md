@@ -34,6 +34,8 @@
 18. **Tab takes no time on the game's clock, and changes no slice, stone, log or ticket.**
 
 ## Other rules
+- Stone is cold below 350°C, to the nearest five degrees. It's then blue in true color and in 256, even
+  in a pizza's shadow, and no flames are drawn over it. Fully hot stone is never blue.
 - The player steers the blade, and the handle swings by itself to get around what's in front.
 - A pizza on the paddle glances off a curve or a corner, one tile aside for each one ahead.
 - The empty blade may slip under one pizza, and slide beneath it from side to side, but can't come out

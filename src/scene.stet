@@ -8,10 +8,14 @@ import ./picture { Area, Look, Pixel, Rgb }
 import ./pizza_art
 import ./stone { Stone }
 
-// By degrees Celsius.
+// Stone that's cooler than this is cold.
+const cold_degrees = 350.0
+
+// By degrees Celsius. The blues are strong, since in 256 colors a dull one comes out gray.
 const stone_colors = [
   (240.0, Rgb(44, 110, 180)),
   (305.0, Rgb(44, 80, 124)),
+  (cold_degrees, Rgb(36, 60, 120)),
   (365.0, Rgb(62, 52, 54)),
   (400.0, Rgb(86, 42, 36)),
   (420.0, Rgb(102, 28, 22)),
@@ -34,6 +38,7 @@ table flames(strength: Strength) -> (F64, Char) {
 }
 
 const black = Rgb(0, 0, 0)
+const navy = Rgb(0, 0, 80)
 const steel = Rgb(190, 198, 208)
 const wood = Rgb(204, 162, 104)
 const bark = Rgb(122, 72, 34)
@@ -57,7 +62,7 @@ fn degrees_at(stone: Stone, x: F64, y: F64) -> F64 {
   total / weights
 }
 
-// How bright the fire is at 100%, up to about 1. Its tongues lick a little way over the stone.
+// How bright the fire is at 100%, up to about 1. Its tongues lick a little way over hot stone.
 fn flame_at(x: F64, y: F64, now: Int) -> F64 {
   time = F64(now)
   tongues = (y * 2.3 + time * 0.5).sin() * (y * 0.9 - time * 0.31).sin()
@@ -81,14 +86,15 @@ fn floor_pixel(stone: Stone, strength: Strength, x: F64, y: F64, now: Int) -> Pi
     :stone => {
       // Steps of five degrees let neighbors share a color, so that less is sent to the terminal.
       degrees = (degrees_at(stone, x, y) / 5.0).round() * 5.0
+      is_cold = degrees < cold_degrees
       flame = brightness * flame_at(x, y, now)
       Pixel {
-        color: if flame > 0.28 {
+        color: if flame > 0.28 and not is_cold {
           picture.gradient(flame_colors, flame)
         } else {
           picture.gradient(stone_colors, degrees)
         },
-        symbol: if degrees < 310.0 { ':' } else if degrees < 350.0 { '.' } else { ' ' },
+        symbol: if degrees < 310.0 { ':' } else if is_cold { '.' } else { ' ' },
       }
     }
   }
@@ -119,6 +125,11 @@ fn woodpile_pixel(logs: Size, x: F64, y: F64) -> Pixel? {
   none
 }
 
+// Blue stays blue in a shadow, where black would turn it gray in 256 colors.
+fn shaded(color: Rgb) -> Rgb {
+  color.mix(if color.blue / 2 > color.red { navy } else { black }, 0.6)
+}
+
 fn oven_pixel(oven: Oven, x: F64, y: F64, now: Int) -> Pixel {
   // Between two pizzas the blade's rim is out of sight, but its log mustn't be.
   blade = oven.paddle.blade
@@ -145,7 +156,7 @@ fn oven_pixel(oven: Oven, x: F64, y: F64, now: Int) -> Pixel {
   beneath = paddle_pixel(oven.paddle, x, y)
     else woodpile_pixel(oven.woodpile, x, y)
     else floor_pixel(oven.stone, oven.fire.strength(), x, y, now)
-  if is_in_shadow { Pixel { ..beneath, color: beneath.color.mix(black, 0.6) } } else { beneath }
+  if is_in_shadow { Pixel { ..beneath, color: shaded(beneath.color) } } else { beneath }
 }
 
 // The cells that the picture takes when a tile is `scale` pixels wide.

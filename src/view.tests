@@ -962,7 +962,10 @@ test "in 256 colors as in true color, the stone is blue just where a pizza lay" 
   pizza = game.app.night.oven.pizzas[0]
   game.press(" SSb")
   blue = game.blue_tiles(each(:ansi256, :true_color))
-  expect blue.size == 21 and blue.all(tile => pizza.covers(tile))
+  expect blue.count(tile => pizza.covers(tile)) == 21
+
+  // The patch is round, so it also takes in a corner of the four tiles that square it off.
+  expect blue.all(tile => tile.squared_distance(pizza.center) <= 8)
   expect game.screen().lines()[9..14].map(line => line[26..36]) == [
     "  ......  ",
     "..........",
