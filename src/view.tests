@@ -985,3 +985,26 @@ test "the patch that README.md's first pizza leaves is blue after 15 seconds, an
   game.skip(45)
   expect game.degrees_at(Point(15, 10)) == 367 and game.blue_tiles(palette).is_empty()
 }
+
+// Takes the back pizza by its edge, where Tab leaves the blade, and sets it down where it traps it.
+fn with_a_trapped_blade() -> Game {
+  var game = rainy_friday()
+  game.press(each("1WWA 1WWW 1WWAa \t\t d ", "1WWdA 1WWW 1WWDAw \t\t wdsd "))
+  expect game.app.night.oven.pizzas.size == 3 and game.app.night.oven.hold is none
+  game
+}
+
+test "the arrows bring a trapped blade back to the counter, and move nothing else" {
+  var game = with_a_trapped_blade()
+  pizzas = game.app.night.oven.pizzas
+  game.press("SSSS")
+  expect game.blade().y == 18 and game.app.night.oven.pizzas == pizzas
+  expect game.gauge().ends_with("pile 6")
+}
+
+test "Tab takes a trapped blade to the pizza that lies in the mouth" {
+  var game = with_a_trapped_blade()
+  pizzas = game.app.night.oven.pizzas
+  game.press("\t")
+  expect game.blade() == pizzas[2].center and game.app.night.oven.pizzas == pizzas
+}
