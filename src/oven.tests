@@ -1,3 +1,6 @@
+import random
+import ./reach { Direction }
+
 // Moves the whole paddle in (negative) or out, and returns how many tiles it got.
 fn Oven.push(edit self, tiles: Int) -> Int {
   for done in 0..tiles.abs() {
@@ -132,4 +135,95 @@ test "a log gives its heat to the last of its ticks" {
 
   oven.tick()
   expect oven.pizzas[0].slices[0].top == 130 + 91
+}
+
+// Up to six pizzas, anywhere that they could lie, however they might have got there.
+fn scattered_oven(seed: Int) -> Oven {
+  var rng = random.new(seed), pizzas = List<Pizza>()
+  for id in 0..60 {
+    center = Point(rng.below(floor.columns), rng.below(last_baking_row + 1))
+    pizza = Pizza { id, recipe: :funghi, center }
+    if pizzas.size < capacity
+        and is_clear_of_walls(pizza)
+        and is_collision_free(paddle_at_counter, pizzas + [pizza]) {
+      pizzas.push(pizza)
+    }
+  }
+
+  Oven { ..Oven.new(), pizzas, next_id: 60 }
+}
+
+// The oven with the blade on each tile where setting a pizza down could leave it, and the handle in
+// each gap that it could come through.
+fn Oven.with_each_place_under_a_pizza(self) -> List<Oven> {
+  var ovens = List<Oven>()
+  for pizza in @pizzas {
+    for tile in 0..25 {
+      blade = pizza.center.plus(Point(tile % 5 - 2, tile / 5 - 2))
+      for grip in 0..floor.columns {
+        paddle = Paddle { blade, grip }
+        if @has_room_for(paddle) and not @has_room_for(Paddle { blade, grip: grip - 1 }) {
+          ovens.push(Oven { ..self, paddle })
+        }
+      }
+    }
+  }
+
+  ovens
+}
+
+fn Oven.has_jumped_since(self, before: Oven) -> Bool {
+  @paddle.blade.squared_distance(before.paddle.blade) > 1
+}
+
+// Tries every run of arrows, until one brings the blade right out.
+fn Oven.has_way_out(self, may_jump: Bool) -> Bool {
+  var untried: List<Oven> = [self], seen = Set<Paddle>()
+  while untried.pop() is some(from) {
+    if from.paddle.blade.y == counter_row { return true }
+    for direction in [Direction.inward, :left, :right, :outward] {
+      var next = from
+      _ = reach.slide(edit next, direction)
+      expect next == Oven { ..self, paddle: next.paddle }
+      if (may_jump or not next.has_jumped_since(from)) and seen.add(next.paddle) {
+        untried.push(next)
+      }
+    }
+  }
+
+  false
+}
+
+test "wherever the pizzas lie, the arrows bring the empty blade out, and it jumps only if it must" {
+  for oven in scattered_oven(each(0..12)).with_each_place_under_a_pizza() {
+    expect oven.has_way_out(may_jump: true)
+    for direction in Direction.all {
+      var next = copy oven
+      _ = reach.slide(edit next, direction)
+      if next.has_jumped_since(oven) { expect not oven.has_way_out(may_jump: false) }
+    }
+  }
+}
+
+// How near the blade gets to this pizza's middle, as a squared distance, if it gets under it at
+// all.
+fn Oven.nearest_to(self, pizza: Pizza) -> Int? {
+  var oven = copy self
+  reach.slide_under_first(edit oven, [pizza]) catch _ { return none }
+  oven.paddle.blade.squared_distance(pizza.center)
+}
+
+test "a trapped blade finds its way to its own pizza, and to all that it could from the counter" {
+  // These are the first seeds whose ovens have a trap.
+  at_counter = scattered_oven(each(4, 6, 9, 10, 15, 20))
+  trapped = at_counter.with_each_place_under_a_pizza()
+      .first_where(oven => not oven.has_way_out(may_jump: false))
+    else panic("there's no trap")
+
+  for pizza in at_counter.pizzas {
+    if trapped.paddle.is_under(pizza.center) { expect trapped.nearest_to(pizza) is not none }
+    if at_counter.nearest_to(pizza) is some(distance) {
+      expect trapped.nearest_to(pizza) is some(nearest) and nearest <= distance
+    }
+  }
 }
