@@ -32,6 +32,8 @@
 16. **A log can't be fed through the front wall,** though one tile of the counter is two tiles from the fire.
 17. **Tab moves and turns no pizza, and picks none up.**
 18. **Tab takes no time on the game's clock, and changes no slice, stone, log or ticket.**
+19. **Wherever I've set my pizzas down, the empty blade can get back to the counter,** without moving a
+    pizza or passing through one.
 
 ## Other rules
 - Stone is cold below 350°C, to the nearest five degrees. It's then blue in true color and in 256, even
@@ -40,6 +42,9 @@
 - A pizza on the paddle glances off a curve or a corner, one tile aside for each one ahead.
 - The empty blade may slip under one pizza, and slide beneath it from side to side, but can't come out
   of its far side.
+- The empty blade is trapped if no run of its usual steps would bring it out. It still moves as far as it
+  can, and a step outward that's blocked draws it back to the counter. Tab then reaches all that it could
+  from the counter, as well as from where it is.
 - The blade's rim doesn't count as the paddle, so it may brush beneath a crust without moving that pizza.
 - Tab goes on from the pizza over the blade, even if that's only by its edge, and never to that same one.
   It leaves the handle as straight as it can. In its round, a walkout's pizza is a spare at once.

@@ -31,6 +31,9 @@ on from the pizza over the blade, or else starts at the beginning. It goes only 
 blade yourself. So if other pizzas are in the way, it stops as near the middle as it can, and it passes
 over a pizza that's walled in.
 
+If you set a pizza down where it leaves the empty blade no way out, pull back with ↓ or `s`. The paddle
+is then drawn straight back to the counter. Tab gets out of there too.
+
 The fire burns down. Its strength is 40% for the embers, which never go out, plus 30 for each burning
 log, and it holds three. A log burns for 90 seconds. Each night opens with two burning, which have 60
 and 90 seconds left, and six more on the woodpile. The strength scales how fast tops brown and cold stone
@@ -52,8 +55,7 @@ After 21 seconds press `X`. After 21 more, press Space, `S` twice and Enter.
 The game's clock runs in ticks, ten to a second. These rules share three gaps:
 - The timer, the drawing and which key does what are only tested, except that only Space closes a card.
 - Cooking and grading are proved never to crash. The rest of the game isn't.
-- It's proved where the paddle can't go, but not that it can get anywhere. In a rare layout the empty blade
-  does get stuck (see REVIEWS.md). Making a pizza or fetching a log frees it.
+- It's proved where the paddle can't go, but not that it can get anywhere.
 
 The rules:
 - **Each slice cooks by itself.** Each tick of the game bakes every pizza once, however many there are.
@@ -80,8 +82,8 @@ The rules:
 - **No two pizzas overlap, and the paddle touches no pizza but the one that its blade is under.** The
   blade's rim doesn't count, and may brush a crust. The paddle moves in steps of one tile, and moves no
   pizza but the one that it holds. Even part way through a step, neither the handle nor a carried pizza
-  clips another pizza. The one jump is that making a pizza or fetching a log puts the empty paddle straight
-  back on the counter.
+  clips another pizza. The one jump is that making a pizza, fetching a log or freeing a trapped blade puts
+  the empty paddle straight back on the counter.
 - **Tab moves nothing but the empty paddle.** It moves, turns and picks up no pizza, takes no time, and
   changes no slice, stone, log or ticket. If the paddle moves, its blade ends up under a pizza. That it
   moves at all, to which pizza, and how near the middle, are only tested.
@@ -108,7 +110,7 @@ The rules:
 
 ## What's checked as the game runs
 The oven tests each step of the paddle, and refuses one that would hit something. That test is proved to
-keep the rules above. Tab moves the paddle by those same steps.
+keep the rules above. Tab moves the paddle by those same steps, once it has freed a trapped blade.
 
 ## What's only tested
 - The oven's shape, where its flames are tallest, how hot its stone gets, and the rates of cooking and
@@ -116,6 +118,7 @@ keep the rules above. Tab moves the paddle by those same steps.
 - How much faster a stronger fire warms cold stone, and the fire that a night opens with.
 - Which tile each slice lies on, and that a turn moves it to its neighbor's.
 - That the paddle can get where it should, and that a log can always go back the way it came.
+- That the arrows can always bring the empty blade back, and that it jumps only when it's trapped.
 - The order of Tab's round, and that Tab gets as near each pizza's middle as the arrows could.
 - That six pizzas fit, and that every possible order can be cooked to three stars in an empty oven, both
   as a night opens and over embers.

@@ -92,8 +92,8 @@ pub type Oven {
   // Only time burns a log, and nothing but a log that's carried to the fire changes it otherwise.
   claim every method except [tick] { @fire == old @fire or @has_fed_fire_since(old self) }
 
-  // The paddle never jumps, except when it's drawn out for a new pizza or a log.
-  claim every method except [load, fetch_log] { is_one_step(old @paddle, @paddle) }
+  // The paddle never jumps, except when it's drawn out for a new pizza or a log, or to free it.
+  claim every method except [load, fetch_log, draw_back] { is_one_step(old @paddle, @paddle) }
 
   // Browning never reverses.
   claim every method {
@@ -243,7 +243,7 @@ fn is_clear_of_walls(pizza: Pizza) -> Bool {
 }
 
 const middle = (floor.mouth_left + floor.mouth_right) / 2
-const paddle_at_counter = Paddle { blade: Point(middle, counter_row), grip: middle }
+pub const paddle_at_counter = Paddle { blade: Point(middle, counter_row), grip: middle }
 
 pub fn Oven.new() -> Oven {
   Oven { paddle: paddle_at_counter, stone: Stone.new(), fire: Fire.new() }
@@ -303,6 +303,14 @@ pub fn Oven.step_to(edit self, to: Paddle) -> Bool {
   @pizzas = @pizzas_after(to)
   @paddle = to
   true
+}
+
+// Draws the empty paddle out along its handle, which touches no pizza but the one over the blade.
+pub fn Oven.draw_back(edit self) {
+  require @hold is none and not @has_log
+  claim @paddle == paddle_at_counter and @has_moved_only_the_paddle_since(old self)
+
+  @paddle = paddle_at_counter
 }
 
 spec fn Oven.is_blade_under_a_pizza(self) -> Bool {

@@ -2,7 +2,7 @@
 // when a pizza or the mouth is in its way. It can also find the whole way to a pizza. The oven
 // checks each step that's proposed here.
 import ./floor { Point }
-import ./oven { Oven, Refusal }
+import ./oven { Oven, Refusal, paddle_at_counter }
 import ./paddle { Paddle, is_within }
 import ./pizza { Pizza }
 
@@ -53,13 +53,40 @@ fn move_blade_by(edit oven: Oven, offset: Point) -> Bool {
   false
 }
 
+// Returns whether the blade is empty, and no run of steps would steer it out. A pizza that's been
+// carried by its edge can be set down where it closes the way behind it.
+fn is_trapped(oven: Oven) -> Bool {
+  if oven.hold is not none or oven.has_log { return false }
+
+  var untried: List<Oven> = [oven], seen = Set<Paddle>()
+  while untried.pop() is some(from) {
+    if from.paddle.blade.y >= floor.mouth_row { return false }
+
+    // Outward comes last so that it's tried first, which keeps the search short.
+    for way in [Direction.inward, :left, :right, :outward] {
+      var next = from
+      if move_blade_by(edit next, Point(way.x, way.y)) and seen.add(next.paddle) {
+        untried.push(next)
+      }
+    }
+  }
+
+  true
+}
+
 // Moves the blade one tile, and returns false if it's blocked. A pizza that meets a curve or a
-// corner glances off it, so that the player needn't line it up exactly.
+// corner glances off it, so that the player needn't line it up exactly. A trapped blade that can
+// come no further out is drawn back to the counter.
 pub fn slide(edit oven: Oven, direction: Direction) -> Bool {
   claim oven.has_only_moved_since(old oven)
 
   ahead = Point(direction.x, direction.y)
   if move_blade_by(edit oven, ahead) { return true }
+  if direction is :outward and is_trapped(oven) {
+    oven.draw_back()
+    return true
+  }
+
   if oven.hold is none { return false }
 
   aside = Point(direction.y, direction.x)
@@ -75,6 +102,7 @@ fn steps_from(from: Paddle) -> List<Paddle> {
 // Each place that the empty paddle can be steered to, and the one that's a step before it.
 fn explore(oven: Oven) -> Map<Paddle, Paddle> {
   var previous = Map.of_pairs([(oven.paddle, oven.paddle)]), explored = 0
+  if is_trapped(oven) { previous[paddle_at_counter] = oven.paddle }
   while explored < previous.size {
     from = previous.key_at(explored)
     for to in steps_from(from) {
@@ -97,7 +125,7 @@ fn best_place_under(center: Point, places: [Paddle]) -> Paddle? {
 }
 
 fn steer_to(edit oven: Oven, goal: Paddle, previous: Map<Paddle, Paddle>) {
-  require oven.hold is none
+  require oven.hold is none and not oven.has_log
   claim oven.has_moved_only_the_paddle_since(old oven) and oven.paddle == goal
 
   var way_back = List<Paddle>(), place = goal
@@ -109,7 +137,9 @@ fn steer_to(edit oven: Oven, goal: Paddle, previous: Map<Paddle, Paddle>) {
   }
 
   for step in reverse way_back {
-    if not oven.step_to(step) { panic("the place was found to be reachable") }
+    if oven.step_to(step) { continue }
+    if step != paddle_at_counter { panic("the place was found to be reachable") }
+    oven.draw_back()
   }
 }
 

@@ -129,9 +129,11 @@ fn sweeps_over(from: Paddle, to: Paddle, center: Point) -> Bool {
   false
 }
 
-// A move is a swing of the handle with the blade still, and then one step of both.
+// A move is a swing of the handle with the blade still, and then one step of both. Or else a
+// trapped blade is drawn out along its handle.
 fn passed_through(from: Paddle, to: Paddle, pizza: Pizza) -> Bool {
   if from.is_under(pizza.center) or to.is_under(pizza.center) { return false }
+  if from.blade.squared_distance(to.blade) > 2 { return sweeps_over(from, from, pizza.center) }
   swung = Paddle { ..from, grip: to.grip - (to.grip - from.grip).sign() }
   sweeps_over(from, swung, pizza.center) or sweeps_over(swung, to, pizza.center)
 }
