@@ -1008,3 +1008,46 @@ test "Tab takes a trapped blade to the pizza that lies in the mouth" {
   game.press("\t")
   expect game.blade() == pizzas[2].center and game.app.night.oven.pizzas == pizzas
 }
+
+// Pia's pizza is at the back, behind two spares and Rosa's, which is over the blade.
+fn with_pia_walled_in() -> Game {
+  var game = Game(App(3))
+  game.press("ss\r\r")
+  game.skip(10)
+  game.press("2WWWW 1WwwDdd 1WwwAaa 1Www ")
+  game
+}
+
+test "Tab names a ticket's pizza that it passes over, on just the press that does" {
+  var game = with_pia_walled_in()
+  [_, right, left, first] =
+    game.app.night.oven.pizzas.map(pizza => pizza.center) else panic("four were made")
+
+  for (stop, message) in [
+    (right, "Walled in: #2."),
+    (left, "This one is a spare. Bring it out and bin it, or keep it for a later ticket."),
+    (first, "Turn the pale side to the fire now and then."),
+  ] {
+    game.press("\t")
+    expect game.blade() == stop and game.message() == message
+  }
+}
+
+test "Tab counts the spares that it passes over, for three seconds or until the next move" {
+  var game = rainy_friday()
+  game.press("1WWWWwwAaa 1WWDddWww 1WWWww 1WwwwAaa 1WwwwDdd 1Www \t")
+  expect game.blade() == game.app.night.oven.pizzas[3].center
+  game.wait(2900ms)
+  expect game.message() == "Walled in: 3 spares."
+
+  if each(false, true) { game.wait(100ms) } else { game.press("s") }
+  expect game.message().starts_with("This one is a spare")
+}
+
+test "if every other pizza is walled in, Tab stays put and names them" {
+  var game = rainy_friday()
+  game.press("1WDddwdddww 1WwwD ")
+  before = game.app.night
+  game.press("\t")
+  expect game.message() == "Walled in: 1 spare." and game.app.night == before
+}
