@@ -170,3 +170,47 @@ test "a blundering cook gets to closing time, and the rail is always sound" {
   expect app.night.visits.any(visit => visit.status is :served(_))
   expect not app.night.visits.any(visit => visit.status is :expected)
 }
+
+// Crams pizzas in for any of six tickets. One that's made twice leaves a spare.
+fn crammed(seed: Int) -> App {
+  var app = cooking_for(guests_for([Recipe.funghi; 6])), rng = random.new(seed)
+  for _ in 0..5 { app.tick() }
+  for depth in [15, 15, 15, 6, 6, 6, 6, 6] {
+    if app.night.oven.pizzas.size < 6 { app.use_ticket(1 + rng.below(6)) } else { break }
+    app.slide(:inward, 6)
+    app.slide(if rng.below(2) == 0 { :left } else { :right }, rng.below(9))
+    app.slide(:inward, depth - 6)
+    app.work(:pick_up_or_set_down)
+    if app.night.oven.hold is none { continue }
+
+    // It won't go in.
+    app.come_out()
+    app.work(:bin)
+  }
+
+  app
+}
+
+test "each Tab names just the pizzas between where it started and where it stopped" {
+  var app = crammed(each(0..16))
+  for _ in 0..3 {
+    round = rail.rest_of_round(app.night)
+    app.go_to_next_pizza()
+    stop = round.find_where(pizza => app.night.oven.paddle.is_under(pizza.center)) else round.size
+
+    var names = List<Text>()
+    for slip in rail.slips(app.night).sorted_by(slip => slip.number) {
+      if round[..stop].any(pizza => some(pizza.id) == slip.pizza_id) {
+        names.push("#{slip.number}")
+      }
+    }
+
+    match stop - names.size {
+      0 => {}
+      1 => names.push("1 spare")
+      spares => names.push("{spares} spares")
+    }
+
+    expect app.notice() == if stop == 0 { none } else { some("Walled in: {names.join(", ")}.") }
+  }
+}
