@@ -1,11 +1,7 @@
 # Notes
 
 ## Open questions about the spec
-- **What should Tab do about a pizza that others have walled in?** The ticket sends the blade under the
-  middle of the next pizza, but the paddle never passes through another (rule 4), and that comes first. So
-  Tab goes only where I could steer the empty blade. If that's under the pizza but short of its middle, it
-  stops as near the middle as it can. If it can't get under the pizza at all, as with the back row of a
-  full oven, it passes over that one without a word. With none left, it says "No other pizza to go to."
+None.
 
 ## Rules that must always hold
 1. **Each slice cooks by itself.** Its top browns by how near it is to the flames and how strong they
@@ -34,6 +30,7 @@
 18. **Tab takes no time on the game's clock, and changes no slice, stone, log or ticket.**
 19. **Wherever I've set my pizzas down, the empty blade can get back to the counter,** without moving a
     pizza or passing through one.
+20. **Tab never passes over a pizza without saying so.**
 
 ## Other rules
 - Stone is cold below 350°C, to the nearest five degrees. It's then blue in true color and in 256, even
@@ -48,6 +45,8 @@
 - The blade's rim doesn't count as the paddle, so it may brush beneath a crust without moving that pizza.
 - Tab goes on from the pizza over the blade, even if that's only by its edge, and never to that same one.
   It leaves the handle as straight as it can. In its round, a walkout's pizza is a spare at once.
+- Tab's "Walled in" names only the pizzas that this press passed over, and shows as a refusal does. "No
+  other pizza to go to." is only for when there is none.
 - Tab is refused, and nothing moves, with a pizza on the paddle ("Set that pizza down first."). It does
   nothing on any screen but the oven's.
 - The line of keys is no wider than the oven and its panel, so it has Tab only from 107 by 34, where the

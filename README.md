@@ -29,7 +29,9 @@ the order on both sides, two and $14 within 1.4, and one and $8 within 2.4. Othe
 Tab makes your rounds: by ticket number, then through the spares, oldest first, and round again. It goes
 on from the pizza over the blade, or else starts at the beginning. It goes only where you could steer the
 blade yourself. So if other pizzas are in the way, it stops as near the middle as it can, and it passes
-over a pizza that's walled in.
+over a pizza that's walled in. It then warns you of those that it passed over, as in
+`Walled in: #1, #4, 1 spare.` They're still cooking, so move what's in front. If it can reach none of the
+others, it stays put and names them all.
 
 If you set a pizza down where it leaves the empty blade no way out, pull back with ↓ or `s`. The paddle
 is then drawn straight back to the counter. Tab gets out of there too.
@@ -119,7 +121,8 @@ keep the rules above. Tab moves the paddle by those same steps, once it has free
 - Which tile each slice lies on, and that a turn moves it to its neighbor's.
 - That the paddle can get where it should, and that a log can always go back the way it came.
 - That the arrows can always bring the empty blade back, and that it jumps only when it's trapped.
-- The order of Tab's round, and that Tab gets as near each pizza's middle as the arrows could.
+- The order of Tab's round, that Tab gets as near each pizza's middle as the arrows could, and that it
+  names each one that it passes over.
 - That six pizzas fit, and that every possible order can be cooked to three stars in an empty oven, both
   as a night opens and over embers.
 - What guests order, when they arrive and how patient they are.

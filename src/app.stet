@@ -107,7 +107,11 @@ pub fn App.go_to_next_pizza(edit self) {
     or (@night.oven.hold is none and not @night.oven.has_log and @night.oven.touched() is not none)
 
   @last_notice = none
-  @night.slide_under_first(rail.rest_of_round(@night)) catch refusal { @tell(refusal.message) }
+  round = rail.rest_of_round(@night)
+  passed = @night.slide_under_first(round) catch refusal { return @tell(refusal.message) }
+  if passed > 0 {
+    @tell("Walled in: {rail.name_pizzas(@night, round[..passed])}.")
+  }
 }
 
 fn App.serve(edit self, number: TicketNumber) {

@@ -209,7 +209,7 @@ test "wherever the pizzas lie, the arrows bring the empty blade out, and it jump
 // all.
 fn Oven.nearest_to(self, pizza: Pizza) -> Int? {
   var oven = copy self
-  reach.slide_under_first(edit oven, [pizza]) catch _ { return none }
+  if reach.slide_under_first(edit oven, [pizza]) > 0 { return none }
   oven.paddle.blade.squared_distance(pizza.center)
 }
 

@@ -45,3 +45,12 @@ pub fn rest_of_round(night: Night) -> List<Pizza> {
   here = round.find_where(pizza => oven.paddle.is_under(pizza.center)) else return round
   round[here + 1..] + round[..here]
 }
+
+// Names these pizzas by their tickets, lowest first, and then counts the spares: "#1, #4, 1 spare".
+pub fn name_pizzas(night: Night, pizzas: [Pizza]) -> Text {
+  numbers = pizzas.filter_map(pizza => slip_for(night, pizza.id)?.number).sorted()
+  var names = numbers.map(number => "#{number}")
+  spares = pizzas.size - numbers.size
+  if spares > 0 { names.push(spares.with_noun("spare", "spares")) }
+  names.join(", ")
+}

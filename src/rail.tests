@@ -142,3 +142,13 @@ test "for three seconds after any walkout, no ticket gets its number or its pizz
 
   while not watch.night.is_over() { watch.wait(1) }
 }
+
+test "pizzas are named by number, lowest first, and then the spares are counted" {
+  var night = night_of([Recipe.funghi, :funghi, :funghi, :pepperoni])
+  for index, number in [4, 4, 1] {
+    night.make(number)
+    set_down_at(edit night, two_rows[index])
+  }
+
+  expect name_pizzas(night, night.oven.pizzas) == "#1, #4, 1 spare"
+}

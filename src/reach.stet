@@ -144,24 +144,33 @@ fn steer_to(edit oven: Oven, goal: Paddle, previous: Map<Paddle, Paddle>) {
 }
 
 // Steers the empty blade under the first of these pizzas that it can get to, around any others.
-pub fn slide_under_first(edit oven: Oven, pizzas: [Pizza]) {
+// Returns how many it passed over, which is all of them if it stayed put.
+pub fn slide_under_first(edit oven: Oven, pizzas: [Pizza]) -> Size {
   claim oven.has_moved_only_the_paddle_since(old oven)
   claim if fails { oven == old oven }
   claim if succeeds {
-    oven.hold is none
-      and not oven.has_log
-      and any pizza in pizzas { is_within(oven.paddle.blade, pizza.center, 3) }
+    oven.hold is none and not oven.has_log and result <= pizzas.size
+  }
+
+  claim if succeeds {
+    if pizzas.get(result) is some(stop) {
+      is_within(oven.paddle.blade, stop.center, 3)
+    } else {
+      oven == old oven
+    }
   }
 
   if oven.has_log { fail Refusal.holding_log }
   if oven.hold is not none { fail Refusal.holding_pizza }
+  if pizzas.is_empty() { fail Refusal.no_other_pizza }
 
   previous = explore(oven)
   places = previous.keys()
-  for pizza in pizzas {
+  for passed, pizza in pizzas {
     goal = best_place_under(pizza.center, places) else continue
-    return steer_to(edit oven, goal, previous)
+    steer_to(edit oven, goal, previous)
+    return passed
   }
 
-  fail Refusal.no_other_pizza
+  pizzas.size
 }

@@ -198,26 +198,26 @@ test "the blade finds its way around a pizza to the middle of the one behind it"
   var oven = oven_with([Point(14, 4), Point(14, 11)])
   pizzas = oven.pizzas
   slide_by(edit oven, :inward, each(0, 7, 9))
-  slide_under_first(edit oven, pizzas)
+  expect slide_under_first(edit oven, pizzas) == 0
   expect oven.paddle.blade == Point(14, 4) and oven.paddle.clears(Point(14, 11))
 
-  slide_under_first(edit oven, pizzas[1..])
+  expect slide_under_first(edit oven, pizzas[1..]) == 0
   expect oven.paddle == Paddle { blade: Point(14, 11), grip: 14 } and oven.pizzas == pizzas
 }
 
 test "where the handle can't get to a pizza's middle, the blade stops as near as it can" {
   var oven = oven_with([Point(7, 5), Point(10, 12)])
-  slide_under_first(edit oven, oven.pizzas)
+  expect slide_under_first(edit oven, oven.pizzas) == 0
   expect oven.paddle.blade == Point(8, 5) and oven.touched() == 0
 }
 
 test "a pizza that's walled in is passed over, and nothing moves if all of them are" {
   var oven = oven_with(two_rows)
   before = oven
-  expect slide_under_first(edit oven, before.pizzas[..3]) fails :no_other_pizza
+  expect slide_under_first(edit oven, before.pizzas[..3]) == 3
   expect oven == before
 
-  slide_under_first(edit oven, before.pizzas)
+  expect slide_under_first(edit oven, before.pizzas) == 3
   expect oven.paddle.blade == two_rows[3]
 }
 
@@ -264,14 +264,14 @@ test "the blade gets just as near to each pizza's middle as the player could ste
     var oven = copy start
     match tiles.map(tile => tile.squared_distance(pizza.center)).min() else panic("no tiles") {
       0 => {
-        slide_under_first(edit oven, [pizza])
+        expect slide_under_first(edit oven, [pizza]) == 0
         expect oven.paddle.blade == pizza.center
       }
       nearest if nearest < 9 => {
-        slide_under_first(edit oven, [pizza])
+        expect slide_under_first(edit oven, [pizza]) == 0
         expect oven.paddle.blade.squared_distance(pizza.center) == nearest
       }
-      else => expect slide_under_first(edit oven, [pizza]) fails :no_other_pizza
+      else => expect slide_under_first(edit oven, [pizza]) == 1 and oven == start
     }
   }
 }
