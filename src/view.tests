@@ -1051,3 +1051,41 @@ test "if every other pizza is walled in, Tab stays put and names them" {
   game.press("\t")
   expect game.message() == "Walled in: 1 spare." and game.app.night == before
 }
+
+// Rosa's pizza is left right beside the flames.
+fn by_the_flames(seconds: Int) -> Game {
+  var game = rainy_friday()
+  game.press("\rWWAA ")
+  game.skip(seconds)
+  game
+}
+
+const too_dark = "Too dark to earn a star. Bring it out and bin it."
+
+test "a ticket says BURNT once its pizza is too dark, and keeps that pizza until it's binned" {
+  var game = by_the_flames(10)
+  expect game.slip(1) == "#1 Rosa  Margherita  2:50\n   top 5.5 bottom 5.5"
+
+  game.skip(5)
+  expect game.app.night.oven.pizzas[0].slices.map(slice => slice.top / 1000).max() == 87
+  expect game.slip(1) == "#1 Rosa  Margherita  2:45\n top 5.5 bottom 5.5 BURNT"
+  expect game.message() == too_dark
+
+  game.press("\r")
+  expect game.message() == "Every ticket has its pizza already."
+
+  game.press(" SSSSDDSS")
+  expect game.blade().y == 18 and game.slip(1).ends_with("BURNT") and game.message() == too_dark
+
+  game.press("b")
+  expect game.slip(1) == "#1 Rosa  Margherita  2:45\n   top 5.5 bottom 5.5 NEW"
+}
+
+test "making a BURNT ticket another pizza clears the mark, and leaves the burnt one as a spare" {
+  var game = by_the_flames(15)
+  expect game.slip(1).ends_with("BURNT")
+
+  game.press("1")
+  expect game.slip(1) == "#1 Rosa  Margherita  2:45\n   top 5.5 bottom 5.5"
+  expect game.screen().contains("--") and game.message() == "Push it into the oven with ↑."
+}
