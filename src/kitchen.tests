@@ -1,6 +1,9 @@
+import random
 import ./crowd { Crowd }
 import ./floor { Point }
 import ./helpers { guests_for, set_down_at }
+import ./order { Doneness }
+import ./pizza { Recipe }
 
 // Ada has walked out, so her pepperoni is a spare. The blade is under Carlo's pizza.
 fn busy_night() -> Night {
@@ -90,4 +93,45 @@ test "the line of keys has Tab wherever the oven is drawn larger" {
       "\n←↑↓→ move  Tab next pizza  Space pick/set  z x turn  c lift  Enter make/serve  "
         + "f log  b bin  p help"
     )
+}
+
+// Two guests with any orders. The first one's pizza is on the right. The second one's is over the
+// blade, anywhere on the left, and may be up in the dome.
+fn two_pizzas(seed: Int) -> Night {
+  var rng = random.new(seed), guests = guests_for([Recipe.all[rng.below(3)]; 2])
+  for edit guest in guests {
+    guest.patience = 2000
+    guest.order.top = Doneness.all[rng.below(3)]
+    guest.order.bottom = Doneness.all[rng.below(3)]
+  }
+
+  var night = Night(guests)
+  night.tick()
+  for index, column in [21, 7 + rng.below(8)] {
+    night.make(index + 1)
+    set_down_at(edit night, Point(column, 5 + rng.below(7)))
+  }
+
+  if rng.below(3) == 0 { night.work(:lift_or_lower) }
+  night
+}
+
+test "at every tick, the rail and the hint warn of just the pizzas that are over 2.4 too dark" {
+  var night = two_pizzas(each(0..12))
+  for _ in 0..1200 {
+    night.tick()
+    rows = panel.render(night).runs()
+    for index, pizza in night.oven.pizzas {
+      order = night.visits[index].guest.order
+      is_ruined = pizza.slices.any(slice => {
+        slice.top / 1000 > order.top.shade + 24 or slice.bottom / 1000 > order.bottom.shade + 24
+      })
+
+      marks = rows[2 * index + 1].filter(run => run.text.contains("BURNT"))
+      expect marks.map(mark => mark.style) == if is_ruined { [labels.warning] } else { [] }
+      if index == 1 {
+        expect hint(night).starts_with("Too dark to earn a star.") == is_ruined
+      }
+    }
+  }
 }
