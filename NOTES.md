@@ -31,6 +31,7 @@ None.
 19. **Wherever I've set my pizzas down, the empty blade can get back to the counter,** without moving a
     pizza or passing through one.
 20. **Tab never passes over a pizza without saying so.**
+21. **A ticket says BURNT just when its pizza is too dark to earn it a star.**
 
 ## Other rules
 - Stone is cold below 350°C, to the nearest five degrees. It's then blue in true color and in 256, even
@@ -88,7 +89,8 @@ None.
   pale is no bar, and a burnt spare can still be served by a ticket's number.
 - The hint says to bin a spare that's too dark for any order: one with a top or a bottom of 9.5 or more.
 - A ticket keeps its pizza, made or adopted, until that leaves the oven or the player makes it another,
-  even if it burns.
+  even if it burns. BURNT is in the warning color, and the hint for that pizza, in the oven or out, is to
+  bin it. Enter still serves it, and makes that ticket no other.
 - A pepperoni's top browns faster than a margherita's, and a funghi's more slowly.
 - Each night's first order is a golden margherita. The night ends when every guest is served or gone.
 - A card marks its worst slice, unless it has three stars.

@@ -26,6 +26,10 @@ or with NO_COLOR set, each slice is drawn as a digit for its browning, and cold 
 Browning runs from 0.0 to 9.9. A pizza earns three stars and $20 if its worst slice is within 0.7 of
 the order on both sides, two and $14 within 1.4, and one and $8 within 2.4. Otherwise it's sent back.
 
+A ticket says BURNT while its pizza has a slice, top or bottom, more than 2.4 darker than ordered. That
+pizza can't earn it a star. Bring it out and bin it, or press the ticket's number with the paddle empty to
+start another.
+
 Tab makes your rounds: by ticket number, then through the spares, oldest first, and round again. It goes
 on from the pizza over the blade, or else starts at the beginning. It goes only where you could steer the
 blade yourself. So if other pizzas are in the way, it stops as near the middle as it can, and it passes
@@ -99,6 +103,8 @@ The rules:
 - **A waiting guest's ticket keeps its pizza** while that's in the oven, unless you make them another.
   No two tickets share a pizza.
 - **No ticket adopts a pizza that's already too dark to earn it a star.**
+- **A ticket counts as BURNT just when its pizza is too dark to earn it a star.** Drawing the mark, and the
+  hint that goes with it, are only tested.
 - **For three seconds after a guest's time runs out, no other ticket has their number or their pizza.**
   You can still serve that pizza to another guest, by pressing that guest's number.
 - **A pizza's stars are those of its worst slice,** and it pays the price above, which is nothing if any

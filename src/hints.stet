@@ -66,6 +66,7 @@ pub fn hint(night: Night) -> Text {
 
   pizza = night.oven.pizzas[index]
   slip = rail.slip_for(night, pizza.id) else return spare_advice(pizza)
+  if slip.is_burnt { return "Too dark to earn a star. Bring it out and bin it." }
   if is_out(pizza) {
     if pizza.is_dough() { return "Push it into the oven with ↑." }
     return "Press Enter to serve {slip.order.customer}, or b to bin it."

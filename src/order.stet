@@ -99,6 +99,9 @@ pub spec fn Order.may_yet_earn_a_star(self, pizza: Pizza) -> Bool {
 pub fn Order.is_too_dark(self, pizza: Pizza) -> Bool {
   claim result == not @may_yet_earn_a_star(pizza)
 
+  // Nobody is told to bin a pizza that would pay.
+  claim if result { @dollars_due(pizza) == 0 }
+
   pizza.slices.any(
     slice => grade_of(max(@excess(slice, :top), @excess(slice, :bottom))) is :sent_back
   )

@@ -38,7 +38,11 @@ fn draw_slip(edit frame: Frame, slip: Slip, is_touched: Bool) {
     labels.countdown(slip.ticks_left),
     if slip.ticks_left <= hurry_ticks { labels.warning } else { plain },
   )
-  frame.put(3, row + 1, "top {tenths(order.top.shade)} bottom {tenths(order.bottom.shade)}", plain)
+
+  // The order moves left to make room for the longer mark.
+  wanted = "top {tenths(order.top.shade)} bottom {tenths(order.bottom.shade)}"
+  frame.put(if slip.is_burnt { 1 } else { 3 }, row + 1, wanted, plain)
+  if slip.is_burnt { frame.put(20, row + 1, "BURNT", labels.warning) }
   if slip.pizza_id is none { frame.put(22, row + 1, "NEW", labels.heading) }
 }
 

@@ -3,10 +3,23 @@ import ./night { Night, TicketNumber, max_tickets }
 import ./order { Order }
 import ./pizza { Pizza }
 
-pub data Slip { number: TicketNumber, order: Order, ticks_left: Int, pizza_id: Size? }
+pub data Slip {
+  number: TicketNumber,
+  order: Order,
+  ticks_left: Int,
+  pizza_id: Size?,
+  is_burnt: Bool,
+}
 
 // The open tickets, oldest first.
 pub fn slips(night: Night) -> List<Slip> {
+  // A ticket is burnt just when its own pizza is too dark to earn it a star.
+  claim every slip in result {
+    slip.is_burnt == any pizza in night.oven.pizzas {
+      slip.pizza_id == some(pizza.id) and not slip.order.may_yet_earn_a_star(pizza)
+    }
+  }
+
   night.visits.filter_map(visit => {
     :waiting(ticket) = visit.status else return none
     Slip {
@@ -14,6 +27,9 @@ pub fn slips(night: Night) -> List<Slip> {
       order: visit.guest.order,
       ticks_left: ticket.deadline - night.now,
       pizza_id: ticket.pizza_id,
+      is_burnt: night.oven.pizzas.any(
+        pizza => ticket.pizza_id == some(pizza.id) and visit.guest.order.is_too_dark(pizza)
+      ),
     }
   })
 }
