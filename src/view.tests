@@ -1089,3 +1089,40 @@ test "making a BURNT ticket another pizza clears the mark, and leaves the burnt 
   expect game.slip(1) == "#1 Rosa  Margherita  2:45\n   top 5.5 bottom 5.5"
   expect game.screen().contains("--") and game.message() == "Push it into the oven with ↑."
 }
+
+test "a refusal gives way to the hint when a new ticket makes it false, and otherwise stays" {
+  (key, refusal, is_about_pia) = each(
+    ("\r", "Every ticket has its pizza already.", true),
+    ("2", "Nobody is waiting on #2.", true),
+    ("5", "Nobody is waiting on #5.", false),
+  )
+
+  var game = Game(App(3))
+  game.press("ss\r\r\rdWW ")
+  game.skip(7)
+  game.press(key)
+  while game.app.night.now <= 100 {
+    is_shown = if is_about_pia {
+      not game.slip(2).contains("Pia")
+    } else {
+      game.app.night.now < 100
+    }
+
+    expect game.message()
+      == if is_shown { refusal } else { "Turn the pale side to the fire now and then." }
+    game.wait(100ms)
+  }
+
+  expect game.slip(2).starts_with("#2 Pia ")
+}
+
+test "the fire is no longer said to be full once a log has burned out" {
+  var game = at_a_full_fire()
+  game.skip_to(590)
+  game.press(" ")
+  game.skip_to(599)
+  expect game.message() == "The fire is full."
+
+  game.skip_to(600)
+  expect game.message() == "Press Space to put the log on the fire."
+}
