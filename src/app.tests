@@ -214,3 +214,83 @@ test "each Tab names just the pizzas between where it started and where it stopp
     expect app.notice() == if stop == 0 { none } else { some("Walled in: {names.join(", ")}.") }
   }
 }
+
+type Errand = idle | with_adas_pizza | with_beas_dough | at_a_full_fire | in_a_full_oven
+
+// At 60 seconds a log burns out, Ada walks out, and Carlo comes for what she had ordered. He can
+// adopt her pizza three seconds later. This is five seconds before all that.
+fn before_much_happens(errand: Errand) -> App {
+  var guests = guests_for([:funghi, :pepperoni, :funghi])
+  (guests[1].patience, guests[1].gap) = (2000, 599)
+  var app = cooking_for(guests)
+  for _ in 0..549 { app.tick() }
+  spots = if errand is :in_a_full_oven { two_rows[..] } else { two_rows[3..5] }
+  for index, spot in spots {
+    app.use_ticket(min(index + 1, 2))
+    set_down_at(edit app.night, spot)
+  }
+
+  app.tick()
+  match errand {
+    :idle => {}
+    :with_adas_pizza => {
+      app.go_to_next_pizza()
+      app.work(:pick_up_or_set_down)
+      app.come_out()
+    }
+    :with_beas_dough => app.use_ticket(2)
+    :at_a_full_fire => for _ in 0..2 {
+      app.work(:fetch_log)
+      app.slide(:inward, 11)
+      app.slide(:left, 9)
+      app.work(:pick_up_or_set_down)
+    }
+    :in_a_full_oven => app.come_out()
+  }
+
+  app
+}
+
+// Whether what the player reads is so. The other notices are about the paddle, which isn't moving.
+fn is_so(notice: Str, night: Night) -> Bool {
+  slips = rail.slips(night)
+  if notice == "Every ticket has its pizza already." {
+    slips.all(slip => slip.pizza_id is not none)
+  } else if notice.starts_with("Nobody is waiting") {
+    not slips.any(slip => notice.contains("#{slip.number}"))
+  } else if notice.contains("#") {
+    slips.any(slip => notice.contains("#{slip.number}"))
+  } else if notice.starts_with("That pizza is a spare") {
+    slips.all(slip => slip.pizza_id != night.oven.held()?.id)
+  } else {
+    notice != "The fire is full." or night.oven.fire.strength().percent == 130
+  }
+}
+
+test "whatever is asked for, and whenever, a notice stays just while it's true, for three seconds" {
+  var clock = before_much_happens(each(Errand.all))
+  for start in [560, 571, 599, 600, 615, 630] {
+    while clock.night.now < start { clock.tick() }
+    for request in 0..8 {
+      var app = copy clock
+      match request {
+        0 => app.use_next_ticket()
+        1..=3 => app.use_ticket(request)
+        4 => app.go_to_next_pizza()
+        else => app.work([Move.pick_up_or_set_down, :fetch_log, :bin][request - 5])
+      }
+
+      notice = app.notice() else continue
+      while app.night.now < start + 30 and is_so(notice, app.night) {
+        expect app.notice() == notice
+        app.tick()
+      }
+
+      expect app.night.now > start
+      while app.night.now <= start + 30 {
+        expect app.notice() is none
+        app.tick()
+      }
+    }
+  }
+}
