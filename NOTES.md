@@ -91,6 +91,9 @@ None.
 - A ticket keeps its pizza, made or adopted, until that leaves the oven or the player makes it another,
   even if it burns. BURNT is in the warning color, and the hint for that pizza, in the oven or out, is to
   bin it. Enter still serves it, and makes that ticket no other.
+- A refusal shows for three seconds, or until the next move, or until it's no longer true, and doesn't
+  come back. "#2 ordered a Funghi." goes when #2 walks out, and "Walled in" when a walkout or an adoption
+  changes what those pizzas are called.
 - A pepperoni's top browns faster than a margherita's, and a funghi's more slowly.
 - Each night's first order is a golden margherita. The night ends when every guest is served or gone.
 - A card marks its worst slice, unless it has three stars.

@@ -137,5 +137,6 @@ keep the rules above. Tab moves the paddle by those same steps, once it has free
 - That the rail says who walked out, and that their number and pizza are free after the three seconds.
 - The card: each slice on its four plates, in color and in digits, and each slice's row against the order.
 - That stone is blue, in true color and in 256, wherever it's marked as cold without color.
-- The fire's gauge, how the flames and logs are drawn, the hints, and which refusal is given.
+- The fire's gauge, how the flames and logs are drawn, the hints, which refusal is given, and that it
+  goes once it's no longer true.
 - The other screens, the rest of what the keys do, and when the clock runs.

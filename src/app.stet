@@ -1,6 +1,7 @@
 // Which screen the player is on, what they can ask for, and what they're told if it can't be done.
 import ./crowd { Crowd, Guest, ticks_per_second }
 import ./night { Move, Night, TicketError, TicketNumber }
+import ./notice { Notice }
 import ./order { Order }
 import ./oven { Refusal }
 import ./pizza { Pizza }
@@ -8,7 +9,7 @@ import ./rail
 
 const notice_ticks = 3 * ticks_per_second
 
-data Notice { text: Text, until: Int }
+data TimedNotice { notice: Notice, until: Int }
 
 // The clock runs only while the player is cooking. The help holds the screen that it covers.
 pub type Screen = menu | help(Screen) | cooking | served(Order, Pizza) | takings
@@ -18,7 +19,7 @@ pub type App {
   pub readonly crowd: Crowd = :quiet,
   pub readonly night: Night,
   next_seed: Int,
-  last_notice: Notice? = none,
+  last_notice: TimedNotice? = none,
 }
   // Within a night, nothing that the player asks for moves the clock, browns a slice or changes a
   // cold patch.
@@ -74,14 +75,14 @@ pub fn App.close_card(edit self) {
 
 pub fn App.show_menu(edit self) { @screen = :menu }
 
-// Why the last thing that the player tried was refused, if that was just now.
+// Why the last thing that the player tried was refused, if that was just now and is still true.
 pub fn App.notice(self) -> Text? {
-  notice = try @last_notice
-  if @night.now < notice.until { notice.text } else { none }
+  last = try @last_notice
+  if @night.now < last.until { last.notice.text() } else { none }
 }
 
-fn App.tell(edit self, text: Str) {
-  @last_notice = Notice { text, until: @night.now + notice_ticks }
+fn App.tell(edit self, take notice: Notice) {
+  @last_notice = TimedNotice { notice, until: @night.now + notice_ticks }
 }
 
 pub fn App.tick(edit self) {
@@ -89,12 +90,13 @@ pub fn App.tick(edit self) {
   claim @screen == if @night.is_over() { :takings } else { old @screen }
 
   @night.tick()
+  if @last_notice is some(last) and not last.notice.is_still_true(@night) { @last_notice = none }
   if @night.is_over() { @screen = :takings }
 }
 
 pub fn App.work(edit self, move: Move) {
   @last_notice = none
-  @night.work(move) catch refusal { @tell(refusal.message) }
+  @night.work(move) catch refusal { @tell(:refused(refusal)) }
 }
 
 pub fn App.go_to_next_pizza(edit self) {
@@ -108,9 +110,9 @@ pub fn App.go_to_next_pizza(edit self) {
 
   @last_notice = none
   round = rail.rest_of_round(@night)
-  passed = @night.slide_under_first(round) catch refusal { return @tell(refusal.message) }
+  passed = @night.slide_under_first(round) catch refusal { return @tell(:refused(refusal)) }
   if passed > 0 {
-    @tell("Walled in: {rail.name_pizzas(@night, round[..passed])}.")
+    @tell(:walled_in(round[..passed], rail.name_pizzas(@night, round[..passed])))
   }
 }
 
@@ -121,9 +123,7 @@ fn App.serve(edit self, number: TicketNumber) {
   }
 
   // One key both makes and serves, so pressing it twice would otherwise lose a customer.
-  if @night.oven.held() is some(held) and held.is_dough() {
-    return @tell("That's raw dough. Bake it on the stone first.")
-  }
+  if @night.oven.held() is some(held) and held.is_dough() { return @tell(:raw_dough) }
 
   index = @night.serve(number)
   visit = @night.visits[index]
@@ -138,24 +138,22 @@ pub fn App.use_ticket(edit self, number: TicketNumber) {
     if @night.oven.hold is none { @night.make(number) } else { @serve(number) }
   } catch e {
     match e {
-      Refusal(refusal) => @tell(refusal.message)
-      TicketError(:no_such_ticket) => @tell("Nobody is waiting on #{number}.")
-      TicketError(:wrong_recipe(wanted)) => @tell("#{number} ordered a {wanted.title}.")
+      Refusal(refusal) => @tell(:refused(refusal))
+      TicketError(:no_such_ticket) => @tell(:nobody_waiting(number))
+      TicketError(:wrong_recipe(wanted)) => @tell(:wrong_recipe(number, wanted))
     }
   }
 }
 
 // Makes the oldest ticket that has no pizza, or serves the one that the held pizza is meant for.
 pub fn App.use_next_ticket(edit self) {
-  if @night.oven.has_log { return @tell(Refusal.holding_log.message) }
+  if @night.oven.has_log { return @tell(:refused(:holding_log)) }
   if @night.oven.held() is some(pizza) {
-    slip = rail.slip_for(@night, pizza.id)
-      else return @tell("That pizza is a spare. Serve it by a ticket's number, keep it, or bin it.")
+    slip = rail.slip_for(@night, pizza.id) else return @tell(:spare)
     @use_ticket(slip.number)
   } else {
     slips = rail.slips(@night)
-    slip = slips.first_where(open => open.pizza_id is none)
-      else return @tell("Every ticket has its pizza already.")
+    slip = slips.first_where(open => open.pizza_id is none) else return @tell(:no_new_ticket)
     @use_ticket(slip.number)
   }
 }
