@@ -1,7 +1,9 @@
 # Notes
 
 ## Open questions about the spec
-None.
+- **Should "Walled in: #2." be reworded if #2 walks out while it shows?** The pizza is still walled in,
+  but is now a spare. A refusal goes once it's no longer true, so this does too, and the next Tab that
+  passes over that pizza counts it as a spare.
 
 ## Rules that must always hold
 1. **Each slice cooks by itself.** Its top browns by how near it is to the flames and how strong they

@@ -103,8 +103,8 @@ The rules:
 - **A waiting guest's ticket keeps its pizza** while that's in the oven, unless you make them another.
   No two tickets share a pizza.
 - **No ticket adopts a pizza that's already too dark to earn it a star.**
-- **A ticket counts as BURNT just when its pizza is too dark to earn it a star.** Drawing the mark, and the
-  hint that goes with it, are only tested.
+- **A ticket counts as BURNT just when its pizza is too dark to earn it a star.** Listing the tickets on the
+  rail, drawing the mark and giving the hint are only tested.
 - **For three seconds after a guest's time runs out, no other ticket has their number or their pizza.**
   You can still serve that pizza to another guest, by pressing that guest's number.
 - **A pizza's stars are those of its worst slice,** and it pays the price above, which is nothing if any
