@@ -4,6 +4,9 @@
 - **Should "Walled in: #2." be reworded if #2 walks out while it shows?** The pizza is still walled in,
   but is now a spare. A refusal goes once it's no longer true, so this does too, and the next Tab that
   passes over that pizza counts it as a spare.
+- **Should a trapped blade try a diagonal step before it's drawn back?** It may be drawn back "where nothing
+  less would free the blade". That's taken to mean the steps that it already has, since an empty blade never
+  glances. A diagonal would free it from many traps, but not from all.
 
 ## Rules that must always hold
 1. **Each slice cooks by itself.** Its top browns by how near it is to the flames and how strong they
