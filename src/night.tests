@@ -4,6 +4,24 @@ import ./helpers { guests_for, night_of, set_down_at, two_rows }
 import ./order { Doneness, Order, Side }
 import ./pizza { Slice, slice_count }
 
+// A night that's over, in which these guests gave this many stars between them.
+pub fn night_that_earned(stars: Int, guests: [Guest]) -> Night {
+  var oven = Oven.new(), visits = List<Visit>()
+  for index, guest in guests {
+    _ = oven.load(guest.order.recipe)
+    too_pale = [30_000, 20_000, 10_000, 0][(stars - 3 * index).clamp(0, 3)]
+    slice = Slice {
+      top: guest.order.top.browning() - too_pale,
+      bottom: guest.order.bottom.browning(),
+    }
+
+    pizza = Pizza { ..oven.unload(), slices: [slice; slice_count] }
+    visits.push(Visit { guest, status: :served(pizza) })
+  }
+
+  Night { oven, visits }
+}
+
 test "a pizza that's served can't be served again, nor its ticket filled again" {
   var night = night_of([:funghi, :funghi])
   night.make(1)

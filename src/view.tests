@@ -1,8 +1,10 @@
 // A Session runs the view with no terminal.
 import colors { ColorSupport }
+import extra/tui { Style }
 import ./crowd { Guest }
 import ./floor { Point }
 import ./helpers { blue_cells, guests_for, two_rows }
+import ./labels
 import ./night { Night }
 import ./order { Order }
 import ./oven { height_of }
@@ -24,10 +26,15 @@ fn three_tickets() -> Game {
   Game(app)
 }
 
-fn Game.screen(edit self) -> Text {
-  @session
-    .render((edit provider) => with ui.View = edit provider { show(edit @app, :symbols) })
-    .text()
+fn Game.frame(edit self, look: Look = :symbols) -> Frame {
+  @session.render((edit provider) => with ui.View = edit provider { show(edit @app, look) })
+}
+
+fn Game.screen(edit self) -> Text { @frame().text() }
+
+// The style of each place on the screen that has this text, from the top down.
+fn Game.styles_of(edit self, text: Str) -> List<Style> {
+  @frame().runs().flat_map(row => row.filter(run => run.text.contains(text))).map(run => run.style)
 }
 
 fn Game.press(edit self, keys: Str) {
@@ -1125,4 +1132,120 @@ test "the fire is no longer said to be full once a log has burned out" {
 
   game.skip_to(600)
   expect game.message() == "Press Space to put the log on the fire."
+}
+
+test "the menu's oven has three pizzas, the paddle under the front one, and a full woodpile" {
+  var game = Game(App(3))
+  expect game.screen().lines()[1..22].map(line => line.first_bytes(54).trim_end()).join("\n") == """
+    ######################################################
+    ############                              ############
+    ########                 55554444             ########
+    ######^^                6665544333              ######
+    ####^^^^               666666333333               ####
+    ####^^^^                6665544333                ####
+    ##^^^^^^                 55554444                   ##
+    ##^^^^^^                               22222222     ##
+    ##^^^^^^                              3332222222.   ##
+    ##^^^^^^         66664444            333333222222   ##
+    ##^^^^^^        7776644333            3332222222.   ##
+    ##^^^^^^       777777333333            22222222     ##
+    ####^^^^        6665544333                        ####
+    ####^^^^         55554444                         ####
+    ######^^            ||                          ######
+    ################    ||                    ############
+                        ||
+                        ||
+      == == == == == == ||
+      == == == == == == ||
+                        ||
+    """
+}
+
+test "? shows the help, and one q quits while the terminal is too small" {
+  var game = rainy_friday()
+  game.press("?")
+  expect game.screen().contains("HOW TO COOK")
+
+  game.press("p")
+  expect game.app.screen is :cooking
+
+  game.session.resize((79, 24))
+  expect game.screen().contains("press q to quit") and not game.session.has_quit()
+
+  game.press("q")
+  expect game.session.has_quit()
+}
+
+test "b is refused with nothing on the paddle, and a number with six pizzas in the oven" {
+  var game = rainy_friday()
+  game.press("b")
+  expect game.message() == "There's no pizza on the paddle."
+
+  game.press("1WwwAaaWW 1WwwWW 1WwwDddWW 1WwwAaaw 1WwwDddw 1Www 1")
+  expect game.message() == "The oven holds six pizzas. Serve or bin one first."
+}
+
+test "far from the fire, the hint says that the bottom's done, and then that it's too dark" {
+  var game = rainy_friday()
+  game.press("\rWWDD ")
+  game.skip(50)
+  expect game.message() == "The bottom's done. Lift it to finish the top."
+
+  game.skip(20)
+  expect game.message() == "The bottom's too dark. Keep it off the stone."
+}
+
+test "after a spell in the dome, the hint says that the top's done" {
+  var game = rainy_friday()
+  game.press("\rWWDDdc")
+  game.skip(10)
+  game.press("X")
+  game.skip(10)
+  game.press(" ")
+  expect game.message() == "The top's done. Find hot stone far from the fire."
+}
+
+test "the gauge turns to the warning color over embers, and a guest's time at 0:30" {
+  var game = Game(App(3))
+  game.press("ss\r\r")
+  for (tick, text, style) in [
+    (0, "pile 6", labels.plain),
+    (899, "pile 6", labels.plain),
+    (900, "pile 6", labels.warning),
+    (999, "0:31", labels.plain),
+    (1000, "0:30", labels.warning),
+  ] {
+    game.skip_to(tick)
+    expect game.styles_of(text) == [style]
+  }
+
+  expect game.slip(1).starts_with("#1 Rosa  Margherita  0:30")
+}
+
+test "the pizza over the blade has its number highlighted, there and on the rail" {
+  (highlighted, usual) = ([labels.active_badge; 2], [labels.badge; 2])
+  var game = Game(App(3))
+  game.press("ss\r\r")
+  game.skip(10)
+  game.press("1WWA 2WWD ")
+  expect game.styles_of("#1") == usual and game.styles_of("#2") == highlighted
+
+  game.press("\t")
+  expect game.styles_of("#1") == highlighted and game.styles_of("#2") == usual
+}
+
+test "the oven is drawn as large as the terminal has room for" {
+  (size, width) = each(
+    ((106, 34), 54),
+    ((107, 33), 54),
+    ((107, 34), 81),
+    ((133, 45), 81),
+    ((134, 44), 81),
+    ((134, 45), 108),
+  )
+
+  var game = rainy_friday()
+  game.session.resize(size)
+  back_wall = game.screen().words().first_where(word => word.starts_with("##"))?.size
+  expect back_wall == some(width)
 }
