@@ -1,15 +1,12 @@
 // Which screen the player is on, what they can ask for, and what they're told if it can't be done.
-import ./crowd { Crowd, Guest, ticks_per_second }
-import ./night { Move, Night, TicketError, TicketNumber }
+import ./crowd { Crowd, Guest }
+import ./night { Move, Night }
 import ./notice { Notice }
 import ./order { Order }
-import ./oven { Refusal }
 import ./pizza { Pizza }
 import ./rail
-
-const notice_ticks = 3 * ticks_per_second
-
-data TimedNotice { notice: Notice, until: Int }
+import ./refusal { Refusal }
+import ./ticket { TicketNumber }
 
 // The clock runs only while the player is cooking. The help holds the screen that it covers.
 pub type Screen = menu | help(Screen) | cooking | served(Order, Pizza) | takings
@@ -19,7 +16,7 @@ pub type App {
   pub readonly crowd: Crowd = :quiet,
   pub readonly night: Night,
   next_seed: Int,
-  last_notice: TimedNotice? = none,
+  last_notice: Notice? = none,
 }
   // Within a night, nothing that the player asks for moves the clock, browns a slice or changes a
   // cold patch.
@@ -75,28 +72,23 @@ pub fn App.close_card(edit self) {
 
 pub fn App.show_menu(edit self) { @screen = :menu }
 
-// Why the last thing that the player tried was refused, if that was just now and is still true.
-pub fn App.notice(self) -> Text? {
-  last = try @last_notice
-  if @night.now < last.until { last.notice.text() } else { none }
-}
+// What stands in for the hint: why the last request was refused, or which pizzas Tab passed over.
+pub fn App.notice(self) -> Text? { (try @last_notice).refusal.message() }
 
-fn App.tell(edit self, take notice: Notice) {
-  @last_notice = TimedNotice { notice, until: @night.now + notice_ticks }
-}
+fn App.tell(edit self, take refusal: Refusal) { @last_notice = Notice(refusal, @night.now) }
 
 pub fn App.tick(edit self) {
   claim @night.now == old @night.now + 1 and @night.oven.has_cooked_once_since(old @night.oven)
   claim @screen == if @night.is_over() { :takings } else { old @screen }
 
   @night.tick()
-  if @last_notice is some(last) and not last.notice.is_still_true(@night) { @last_notice = none }
+  if @last_notice is some(last) and last.has_lapsed(@night) { @last_notice = none }
   if @night.is_over() { @screen = :takings }
 }
 
 pub fn App.work(edit self, move: Move) {
   @last_notice = none
-  @night.work(move) catch refusal { @tell(:refused(refusal)) }
+  @night.work(move) catch refusal { @tell(refusal) }
 }
 
 pub fn App.go_to_next_pizza(edit self) {
@@ -110,7 +102,7 @@ pub fn App.go_to_next_pizza(edit self) {
 
   @last_notice = none
   round = rail.rest_of_round(@night)
-  passed = @night.slide_under_first(round) catch refusal { return @tell(:refused(refusal)) }
+  passed = @night.slide_under_first(round) catch refusal { return @tell(refusal) }
   if passed > 0 {
     @tell(:walled_in(round[..passed], rail.name_pizzas(@night, round[..passed])))
   }
@@ -119,11 +111,11 @@ pub fn App.go_to_next_pizza(edit self) {
 fn App.serve(edit self, number: TicketNumber) {
   // That the guest has just gone matters more than what's on the paddle, even if it's dough.
   if rail.walkouts(@night).any(walkout => walkout.number == number) {
-    fail TicketError.no_such_ticket
+    fail Refusal.nobody_waiting(number)
   }
 
   // One key both makes and serves, so pressing it twice would otherwise lose a customer.
-  if @night.oven.held() is some(held) and held.is_dough() { return @tell(:raw_dough) }
+  if @night.oven.held() is some(held) and held.is_dough() { fail Refusal.raw_dough }
 
   index = @night.serve(number)
   visit = @night.visits[index]
@@ -136,24 +128,24 @@ pub fn App.use_ticket(edit self, number: TicketNumber) {
   @last_notice = none
   {
     if @night.oven.hold is none { @night.make(number) } else { @serve(number) }
-  } catch e {
-    match e {
-      Refusal(refusal) => @tell(:refused(refusal))
-      TicketError(:no_such_ticket) => @tell(:nobody_waiting(number))
-      TicketError(:wrong_recipe(wanted)) => @tell(:wrong_recipe(number, wanted))
-    }
+  } catch refusal {
+    @tell(refusal)
   }
 }
 
-// Makes the oldest ticket that has no pizza, or serves the one that the held pizza is meant for.
-pub fn App.use_next_ticket(edit self) {
-  if @night.oven.has_log { return @tell(:refused(:holding_log)) }
-  if @night.oven.held() is some(pizza) {
-    slip = rail.slip_for(@night, pizza.id) else return @tell(:spare)
-    @use_ticket(slip.number)
+// The ticket that the held pizza is meant for, or else the oldest one that has no pizza.
+fn next_ticket(night: Night) -> TicketNumber {
+  if night.oven.has_log { fail Refusal.holding_log }
+  slip = if night.oven.held() is some(pizza) {
+    rail.slip_for(night, pizza.id) else fail Refusal.spare
   } else {
-    slips = rail.slips(@night)
-    slip = slips.first_where(open => open.pizza_id is none) else return @tell(:no_new_ticket)
-    @use_ticket(slip.number)
+    rail.slips(night).first_where(open => open.pizza_id is none) else fail Refusal.no_new_ticket
   }
+
+  slip.number
+}
+
+pub fn App.use_next_ticket(edit self) {
+  number = next_ticket(@night) catch refusal { return @tell(refusal) }
+  @use_ticket(number)
 }

@@ -2,19 +2,14 @@
 import ./crowd { Guest, ticks_per_second }
 import ./floor
 import ./order { Grade }
-import ./oven { Oven, Refusal }
+import ./oven { Oven }
 import ./pizza { Pizza, Recipe, Spin }
 import ./reach { Direction }
-
-pub const max_tickets = 6
-pub type TicketNumber = Int where 1 <= it <= max_tickets
+import ./refusal { Refusal }
+import ./ticket { Ticket, TicketNumber, max_tickets }
 
 // How long a ticket stays on the rail after its guest has walked out.
 const walkout_ticks = 3 * ticks_per_second
-
-// `pizza_id` is the pizza that's meant for this ticket. That's only advice to the player, who may
-// serve a pizza to any ticket for its recipe.
-pub data Ticket { number: TicketNumber, deadline: Int, pizza_id: Size? = none }
 
 pub type Status = expected | waiting(Ticket) | served(Pizza) | walked_out(Ticket)
 
@@ -32,8 +27,6 @@ pub fn Visit.ticket_on_rail(self, now: Int) -> Ticket? {
     else => none
   }
 }
-
-pub type TicketError = no_such_ticket | wrong_recipe(Recipe)
 
 // With a log on the paddle, setting down feeds the fire, and binning returns the log to the pile.
 pub type Move =
@@ -292,7 +285,7 @@ pub fn Night.make(edit self, number: TicketNumber) {
   }
 
   if @oven.has_log { fail Refusal.holding_log }
-  index = @find_ticket(number) else fail TicketError.no_such_ticket
+  index = @find_ticket(number) else fail Refusal.nobody_waiting(number)
   id = @oven.load(@visits[index].guest.order.recipe)
   if edit @visits[index].status is :waiting(ticket) { ticket.pizza_id = id }
   adopt_spares(edit @visits, @oven.pizzas, @now)
@@ -318,10 +311,10 @@ pub fn Night.serve(edit self, number: TicketNumber) -> Size {
     every i, visit in old @visits { i == result or is_undisturbed(@visits[i], visit) }
   }
 
-  index = @find_ticket(number) else fail TicketError.no_such_ticket
+  index = @find_ticket(number) else fail Refusal.nobody_waiting(number)
   held = @oven.held() else fail Refusal.nothing_held
   wanted = @visits[index].guest.order.recipe
-  if held.recipe != wanted { fail TicketError.wrong_recipe(wanted) }
+  if held.recipe != wanted { fail Refusal.wrong_recipe(number, wanted) }
   @visits[index].status = :served(@oven.unload())
   adopt_spares(edit @visits, @oven.pizzas, @now)
   index

@@ -29,13 +29,13 @@ test "a pizza that's served can't be served again, nor its ticket filled again" 
   expect night.serve(2) fails Refusal.nothing_held
 
   night.make(2)
-  expect night.serve(1) fails TicketError.no_such_ticket
+  expect night.serve(1) fails Refusal.nobody_waiting(1)
 }
 
 test "a pizza can go to any ticket for its recipe, and to no other" {
   var night = night_of([:funghi, :pepperoni, :funghi])
   night.make(1)
-  expect night.serve(2) fails TicketError.wrong_recipe(:pepperoni)
+  expect night.serve(2) fails Refusal.wrong_recipe(2, :pepperoni)
   expect night.serve(3) == 2
   expect night.find_ticket(1) == 0
 }

@@ -1,40 +1,34 @@
-// What the player is told when a request is refused, or only partly met, and how long that's true.
-import ./night { Night, TicketNumber }
-import ./oven { Refusal }
-import ./pizza { Pizza, Recipe }
+// How long a refusal stays on the screen: for three seconds, unless it stops being true.
+import ./crowd { ticks_per_second }
+import ./night { Night }
 import ./rail
+import ./refusal { Refusal }
 
-pub type Notice =
-  | refused(Refusal)
-  | nobody_waiting(TicketNumber)
-  | wrong_recipe(TicketNumber, Recipe)
-  | raw_dough
-  | spare
-  | no_new_ticket
-  | walled_in(List<Pizza>, names: Text)
+const notice_ticks = 3 * ticks_per_second
 
-pub fn Notice.text(self) -> Text {
-  match self {
-    :refused(refusal) => refusal.message
-    :nobody_waiting(number) => "Nobody is waiting on #{number}."
-    :wrong_recipe(number, wanted) => "#{number} ordered a {wanted.title}."
-    :raw_dough => "That's raw dough. Bake it on the stone first."
-    :spare => "That pizza is a spare. Serve it by a ticket's number, keep it, or bin it."
-    :no_new_ticket => "Every ticket has its pizza already."
-    :walled_in(_, names) => "Walled in: {names}."
-  }
+pub type Notice { pub readonly refusal: Refusal, until: Int }
+
+pub fn Notice.new(take refusal: Refusal, now: Int) -> Notice {
+  Notice { refusal, until: now + notice_ticks }
 }
 
-// Only time can have passed, since the player's next request clears any notice. Time moves no pizza
-// or log, and doesn't bake dough on the paddle.
-pub fn Notice.is_still_true(self, night: Night) -> Bool {
-  match self {
-    :refused(:fire_full) => night.oven.fire.strength() is :roaring
-    :refused(_) | :raw_dough => true
+pub fn Notice.has_lapsed(self, night: Night) -> Bool {
+  night.now >= @until or not is_still_true(@refusal, night)
+}
+
+// Only time can have passed, since the player's next request clears any notice.
+fn is_still_true(refusal: Refusal, night: Night) -> Bool {
+  match refusal {
+    :fire_full => night.oven.fire.strength() is :roaring
     :nobody_waiting(number) => night.find_ticket(number) is none
     :wrong_recipe(number, _) => night.find_ticket(number) is not none
     :spare => night.oven.held() is some(pizza) and rail.slip_for(night, pizza.id) is none
     :no_new_ticket => rail.slips(night).all(slip => slip.pizza_id is not none)
     :walled_in(pizzas, names) => rail.name_pizzas(night, pizzas) == names
+
+    // Time moves no pizza or log, and doesn't bake dough on the paddle.
+    :nothing_under | :nothing_held | :already_holding | :holding_pizza | :raw_dough => true
+    :off_the_stone | :still_inside | :oven_full | :no_other_pizza => true
+    :holding_log | :no_log | :empty_woodpile | :far_from_fire => true
   }
 }

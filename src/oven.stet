@@ -6,6 +6,7 @@ import ./paddle { Paddle, comes_through_mouth, counter_row, is_one_step, is_with
 import ./pizza {
   Height, Pizza, Recipe, Slice, Spin, is_baked_once, is_beneath, is_no_paler, slice_count,
 }
+import ./refusal { Refusal }
 import ./stone { Stone }
 
 pub const capacity = 6
@@ -22,22 +23,6 @@ const last_baking_row = floor.mouth_row - 1 - reach
 
 // Which of the oven's pizzas is on the paddle.
 pub data Hold { index: Size, is_lifted: Bool = false }
-
-pub table Refusal | message: Str {
-  nothing_under   | "Slide the blade under a pizza first."
-  nothing_held    | "There's no pizza on the paddle."
-  already_holding | "There's a pizza on the paddle already."
-  off_the_stone   | "Push it all the way onto the stone first."
-  still_inside    | "Bring it out through the mouth first."
-  oven_full       | "The oven holds six pizzas. Serve or bin one first."
-  holding_pizza   | "Set that pizza down first."
-  holding_log     | "There's a log on the paddle."
-  no_log          | "There's no log on the paddle."
-  empty_woodpile  | "The woodpile is empty."
-  far_from_fire   | "Take the log to the fire, on the left."
-  fire_full       | "The fire is full."
-  no_other_pizza  | "No other pizza to go to."
-}
 
 pub type Oven {
   pub readonly pizzas: List<Pizza> = [],

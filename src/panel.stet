@@ -2,12 +2,13 @@
 import extra/tui { Frame, Style }
 import ./crowd { ticks_per_second }
 import ./labels { faint, plain, strong, tenths }
-import ./night { Night, max_tickets }
+import ./night { Night }
 import ./order { Order, Side }
 import ./oven { height_of, is_out }
 import ./pizza { Height, Pizza }
 import ./pizza_art
 import ./rail { Slip }
+import ./ticket { max_tickets }
 
 pub const width = 25
 const height = 21

@@ -1,7 +1,8 @@
 // The rail of open tickets, and which pizza is meant for each.
-import ./night { Night, TicketNumber, max_tickets }
+import ./night { Night }
 import ./order { Order }
 import ./pizza { Pizza }
+import ./ticket { TicketNumber, max_tickets }
 
 pub data Slip {
   number: TicketNumber,

@@ -2,9 +2,10 @@
 // when a pizza or the mouth is in its way. It can also find the whole way to a pizza. The oven
 // checks each step that's proposed here.
 import ./floor { Point }
-import ./oven { Oven, Refusal, paddle_at_counter }
+import ./oven { Oven, paddle_at_counter }
 import ./paddle { Paddle, is_within }
 import ./pizza { Pizza }
+import ./refusal { Refusal }
 
 pub table Direction | x: Int | y: Int {
   inward            | 0      | -1

@@ -5,9 +5,10 @@ import ./app { App }
 import ./card
 import ./crowd { ticks_per_second }
 import ./kitchen
-import ./night { Move, max_tickets }
+import ./night { Move }
 import ./pages
 import ./picture { Look }
+import ./ticket { max_tickets }
 
 const min_columns = 80
 const min_rows = 24
