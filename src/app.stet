@@ -102,10 +102,9 @@ pub fn App.go_to_next_pizza(edit self) {
 
   @last_notice = none
   round = rail.rest_of_round(@night)
-  passed = @night.slide_under_first(round) catch refusal { return @tell(refusal) }
-  if passed > 0 {
-    @tell(:walled_in(round[..passed], rail.name_pizzas(@night, round[..passed])))
-  }
+  stop = @night.slide_under_first(round) catch refusal { return @tell(refusal) }
+  passed = if stop is some(index) { round[..index] } else { round[..] }
+  if not passed.is_empty() { @tell(:walled_in(passed, rail.name_pizzas(@night, passed))) }
 }
 
 fn App.serve(edit self, number: TicketNumber) {

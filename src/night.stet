@@ -260,7 +260,7 @@ pub fn Night.work(edit self, move: Move) {
   }
 }
 
-pub fn Night.slide_under_first(edit self, pizzas: [Pizza]) -> Size {
+pub fn Night.slide_under_first(edit self, pizzas: [Pizza]) -> Size? {
   claim @visits == old @visits and @oven.has_moved_only_the_paddle_since(old @oven)
 
   reach.slide_under_first(edit @oven, pizzas)

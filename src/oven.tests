@@ -209,7 +209,7 @@ test "wherever the pizzas lie, the arrows bring the empty blade out, and it jump
 // all.
 fn Oven.nearest_to(self, pizza: Pizza) -> Int? {
   var oven = copy self
-  if reach.slide_under_first(edit oven, [pizza]) > 0 { return none }
+  if reach.slide_under_first(edit oven, [pizza]) is none { return none }
   oven.paddle.blade.squared_distance(pizza.center)
 }
 

@@ -7,11 +7,11 @@ import ./paddle { Paddle, is_within }
 import ./pizza { Pizza }
 import ./refusal { Refusal }
 
-pub table Direction | x: Int | y: Int {
-  inward            | 0      | -1
-  outward           | 0      | 1
-  left              | -1     | 0
-  right             | 1      | 0
+pub table Direction | offset: Point {
+  inward            | Point(0, -1)
+  outward           | Point(0, 1)
+  left              | Point(-1, 0)
+  right             | Point(1, 0)
 }
 
 // The grips that the handle can swing to while the blade stays put, nearest first.
@@ -54,8 +54,11 @@ fn move_blade_by(edit oven: Oven, offset: Point) -> Bool {
   false
 }
 
-// Returns whether the blade is empty, and no run of steps would steer it out. A pizza that's been
+// Returns whether the blade is empty, and no run of arrows would steer it out. A pizza that's been
 // carried by its edge can be set down where it closes the way behind it.
+//
+// This can't be left to `explore`, which may choose any grip, while an arrow takes the nearest that
+// works. It also runs on each blocked step outward, so it stops at the first way out.
 fn is_trapped(oven: Oven) -> Bool {
   if oven.hold is not none or oven.has_log { return false }
 
@@ -66,9 +69,7 @@ fn is_trapped(oven: Oven) -> Bool {
     // Outward comes last so that it's tried first, which keeps the search short.
     for way in [Direction.inward, :left, :right, :outward] {
       var next = from
-      if move_blade_by(edit next, Point(way.x, way.y)) and seen.add(next.paddle) {
-        untried.push(next)
-      }
+      if move_blade_by(edit next, way.offset) and seen.add(next.paddle) { untried.push(next) }
     }
   }
 
@@ -81,7 +82,7 @@ fn is_trapped(oven: Oven) -> Bool {
 pub fn slide(edit oven: Oven, direction: Direction) -> Bool {
   claim oven.has_only_moved_since(old oven)
 
-  ahead = Point(direction.x, direction.y)
+  ahead = direction.offset
   if move_blade_by(edit oven, ahead) { return true }
   if direction is :outward and is_trapped(oven) {
     oven.draw_back()
@@ -90,30 +91,51 @@ pub fn slide(edit oven: Oven, direction: Direction) -> Bool {
 
   if oven.hold is none { return false }
 
-  aside = Point(direction.y, direction.x)
+  aside = Point(ahead.y, ahead.x)
   move_blade_by(edit oven, ahead.plus(aside)) or move_blade_by(edit oven, ahead.minus(aside))
 }
 
 // One step of the empty paddle: the blade goes a tile in some direction, or the handle swings.
 fn steps_from(from: Paddle) -> List<Paddle> {
-  blades = [from.blade] + Direction.all.map(way => from.blade.plus(Point(way.x, way.y)))
+  blades = [from.blade] + Direction.all.map(way => from.blade.plus(way.offset))
   blades.flat_map(blade => [-1, 0, 1].map(swing => Paddle { blade, grip: from.grip + swing }))
 }
 
-// Each place that the empty paddle can be steered to, and the one that's a step before it.
-fn explore(oven: Oven) -> Map<Paddle, Paddle> {
-  var previous = Map.of_pairs([(oven.paddle, oven.paddle)]), explored = 0
-  if is_trapped(oven) { previous[paddle_at_counter] = oven.paddle }
-  while explored < previous.size {
-    from = previous.key_at(explored)
+// How the empty paddle gets to a place.
+type Arrival = already_there | drawn_back | step_from(Paddle)
+
+// Each place that Tab can take the empty paddle to, and the last move on the way there. It tries
+// every grip on every tile, so that Tab can choose the straightest handle.
+fn explore(oven: Oven) -> Map<Paddle, Arrival> {
+  claim has_true_starts(result, oven.paddle)
+
+  var arrivals = Map<Paddle, Arrival>(), explored = 0
+  arrivals[oven.paddle] = :already_there
+
+  // The player could draw a trapped blade back and go in again, so Tab may too.
+  if is_trapped(oven) { arrivals[paddle_at_counter] = :drawn_back }
+
+  while explored < arrivals.size {
+    from = arrivals.key_at(explored)
     for to in steps_from(from) {
-      if not previous.has(to) and oven.has_room_for(to) { previous[to] = from }
+      if not arrivals.has(to) and oven.has_room_for(to) { arrivals[to] = :step_from(from) }
     }
 
     explored += 1
   }
 
-  previous
+  arrivals
+}
+
+// Each way begins where the paddle is, or else at the counter once it's been drawn back.
+spec fn has_true_starts(arrivals: Map<Paddle, Arrival>, paddle: Paddle) -> Bool {
+  every place: Paddle {
+    match arrivals.get(place) {
+      some(:already_there) => place == paddle
+      some(:drawn_back) => place == paddle_at_counter
+      else => true
+    }
+  }
 }
 
 // Of the places under a pizza, the one that's nearest its middle, with the straightest handle.
@@ -125,37 +147,30 @@ fn best_place_under(center: Point, places: [Paddle]) -> Paddle? {
     .min_by(place => (place.blade.squared_distance(center), (place.grip - place.blade.x).abs()))
 }
 
-fn steer_to(edit oven: Oven, goal: Paddle, previous: Map<Paddle, Paddle>) {
+fn steer_to(edit oven: Oven, goal: Paddle, arrivals: Map<Paddle, Arrival>) {
   require oven.hold is none and not oven.has_log
+  proved require has_true_starts(arrivals, oven.paddle)
   claim oven.has_moved_only_the_paddle_since(old oven) and oven.paddle == goal
 
-  var way_back = List<Paddle>(), place = goal
-  while place != oven.paddle {
-    invariant (way_back.first() else place) == goal
-
-    way_back.push(place)
-    place = previous[place]
-  }
-
-  for step in reverse way_back {
-    if oven.step_to(step) { continue }
-    if step != paddle_at_counter { panic("the place was found to be reachable") }
-    oven.draw_back()
+  match arrivals[goal] {
+    :already_there => {}
+    :drawn_back => oven.draw_back()
+    :step_from(before) => {
+      steer_to(edit oven, before, arrivals)
+      if not oven.step_to(goal) { panic("the place was found to be reachable") }
+    }
   }
 }
 
 // Steers the empty blade under the first of these pizzas that it can get to, around any others.
-// Returns how many it passed over, which is all of them if it stayed put.
-pub fn slide_under_first(edit oven: Oven, pizzas: [Pizza]) -> Size {
+// Returns that pizza's index, or none if it can get to none of them and has stayed put.
+pub fn slide_under_first(edit oven: Oven, pizzas: [Pizza]) -> Size? {
   claim oven.has_moved_only_the_paddle_since(old oven)
   claim if fails { oven == old oven }
+  claim if succeeds { oven.hold is none and not oven.has_log }
   claim if succeeds {
-    oven.hold is none and not oven.has_log and result <= pizzas.size
-  }
-
-  claim if succeeds {
-    if pizzas.get(result) is some(stop) {
-      is_within(oven.paddle.blade, stop.center, 3)
+    if result is some(index) {
+      index < pizzas.size and is_within(oven.paddle.blade, pizzas[index].center, 3)
     } else {
       oven == old oven
     }
@@ -165,13 +180,13 @@ pub fn slide_under_first(edit oven: Oven, pizzas: [Pizza]) -> Size {
   if oven.hold is not none { fail Refusal.holding_pizza }
   if pizzas.is_empty() { fail Refusal.no_other_pizza }
 
-  previous = explore(oven)
-  places = previous.keys()
-  for passed, pizza in pizzas {
+  arrivals = explore(oven)
+  places = arrivals.keys()
+  for index, pizza in pizzas {
     goal = best_place_under(pizza.center, places) else continue
-    steer_to(edit oven, goal, previous)
-    return passed
+    steer_to(edit oven, goal, arrivals)
+    return index
   }
 
-  pizzas.size
+  none
 }

@@ -86,8 +86,8 @@ test "a log glances off nothing, and stops short of a pizza on any side" {
   (side, other_side) = each((Direction.left, Direction.right), (Direction.right, Direction.left))
   (aside, depth, back, stop) = each(
     (0, 15, 0, Point(14, 11)),
-    (2, 15, 0, Point(14 + 2 * side.x, 11)),
-    (5, 10, 9, Point(14 + 3 * side.x, 8)),
+    (2, 15, 0, Point(14 + 2 * side.offset.x, 11)),
+    (5, 10, 9, Point(14 + 3 * side.offset.x, 8)),
   )
 
   var oven = oven_with([Point(14, 8)])
@@ -214,7 +214,7 @@ test "where the handle can't get to a pizza's middle, the blade stops as near as
 test "a pizza that's walled in is passed over, and nothing moves if all of them are" {
   var oven = oven_with(two_rows)
   before = oven
-  expect slide_under_first(edit oven, before.pizzas[..3]) == 3
+  expect slide_under_first(edit oven, before.pizzas[..3]) is none
   expect oven == before
 
   expect slide_under_first(edit oven, before.pizzas) == 3
@@ -271,7 +271,7 @@ test "the blade gets just as near to each pizza's middle as the player could ste
         expect slide_under_first(edit oven, [pizza]) == 0
         expect oven.paddle.blade.squared_distance(pizza.center) == nearest
       }
-      else => expect slide_under_first(edit oven, [pizza]) == 1 and oven == start
+      else => expect slide_under_first(edit oven, [pizza]) is none and oven == start
     }
   }
 }
