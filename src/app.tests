@@ -1,15 +1,8 @@
 import random
-import ./helpers { guests_for, set_down_at, two_rows }
+import ./helpers { cooking_for, guests_for, set_down_at, two_rows }
 import ./hints
 import ./pizza { Recipe }
 import ./reach { Direction }
-
-fn cooking_for(guests: [Guest]) -> App {
-  var app = App(0)
-  app.open_for(guests)
-  app.resume()
-  app
-}
 
 fn App.slide(edit self, direction: Direction, tiles: Int) {
   for _ in 0..tiles { @work(:slide(direction)) }

@@ -1,5 +1,6 @@
 import colors { ColorSupport }
 import extra/tui { Color, Frame }
+import ./app { App }
 import ./crowd { Guest }
 import ./floor { Point }
 import ./night { Night }
@@ -22,6 +23,14 @@ pub fn night_of(recipes: [Recipe]) -> Night {
   var night = Night.new(guests_for(recipes))
   for _ in 1..recipes.size { night.tick() }
   night
+}
+
+// A night for these guests, as the clock starts.
+pub fn cooking_for(guests: [Guest]) -> App {
+  var app = App(0)
+  app.open_for(guests)
+  app.resume()
+  app
 }
 
 // Places for six pizzas, in an order in which they can be put there.

@@ -1,6 +1,4 @@
-// A Session runs the view with no terminal.
 import colors { ColorSupport }
-import extra/tui { Style }
 import ./crowd { Guest }
 import ./floor { Point }
 import ./helpers { blue_cells, guests_for, two_rows }
@@ -9,51 +7,9 @@ import ./night { Night }
 import ./order { Order }
 import ./oven { height_of }
 import ./pizza { Recipe }
-
-type Game { app: App, session: ui.Session }
-
-fn Game.new(take app: App) -> Game {
-  var game = Game { app, session: ui.Session.new((80, 24)) }
-  _ = game.screen()
-  game
-}
-
-fn three_tickets() -> Game {
-  var app = App(0)
-  app.open_for(guests_for([:margherita, :funghi, :margherita]))
-  app.resume()
-  for _ in 0..2 { app.tick() }
-  Game(app)
-}
-
-fn Game.frame(edit self, look: Look = :symbols) -> Frame {
-  @session.render((edit provider) => with ui.View = edit provider { show(edit @app, look) })
-}
-
-fn Game.screen(edit self) -> Text { @frame().text() }
-
-// The style of each place on the screen that has this text, from the top down.
-fn Game.styles_of(edit self, text: Str) -> List<Style> {
-  @frame().runs().flat_map(row => row.filter(run => run.text.contains(text))).map(run => run.style)
-}
-
-fn Game.press(edit self, keys: Str) {
-  @session.send_keys(keys)
-  _ = @screen()
-}
-
-fn Game.wait(edit self, time: Duration) {
-  for _ in 0..time.ms() / 100 {
-    @session.advance(100ms)
-    _ = @screen()
-  }
-}
-
-// Gives the pizza on the paddle one tick on the stone, and brings it out again.
-fn Game.bake_briefly(edit self) {
-  @press("Www ")
-  @wait(100ms)
-  @press(" S")
+import ./play/game {
+  Game, at_a_full_fire, feeding_keys, game_for, long_night, patient_guest, payday_friday,
+  rainy_friday, rosas_card, three_tickets, two_rows_keys,
 }
 
 test "arrows and letters move the paddle, and Shift moves it further" {
@@ -141,11 +97,9 @@ test "the clock stops while the terminal is too small" {
 
 test "a pizza that's served is shown, and the oven waits until it's been read" {
   var game = three_tickets()
-  game.press("\rdWW ")
-  game.wait(21s)
-  game.press("X")
-  game.wait(21s)
-  game.press(" SS\r")
+  game.press("\r")
+  game.bake_as_in_readme(uses_timer: true)
+  game.press("\r")
   expect game.screen().contains("★★★  Perfetto!  $20")
 
   served = game.app.night
@@ -155,17 +109,6 @@ test "a pizza that's served is shown, and the oven waits until it's been read" {
 
   game.press(" ")
   expect game.screen().contains("★ 3   $20")
-}
-
-// Cooks README.md's first pizza with `--seed 3`, and serves it.
-fn rosas_card() -> Game {
-  var game = Game(App(3))
-  game.press("\r\r\rdWW ")
-  game.skip(21)
-  game.press("X")
-  game.skip(21)
-  game.press(" SS\r")
-  game
 }
 
 test "README.md's first pizza earns three stars, and no slice is called the worst" {
@@ -204,23 +147,13 @@ test "leaving the help that q showed on a card returns to that card" {
   expect game.screen().contains("★ 3   $20")
 }
 
-fn guest_for(order: Order) -> Guest { Guest { order, patience: 6000, gap: 1 } }
-
-// Lets the oven cook without drawing every tick.
-fn Game.skip(edit self, seconds: Int) {
-  for _ in 0..seconds * 10 { @app.tick() }
-}
-
 test "guests who are served out of turn each get their own card, and the till adds up" {
-  var app = App(0)
-  app.open_for([
-    guest_for(Order { customer: "Ada", recipe: :margherita, top: :light, bottom: :golden }),
-    guest_for(Order { customer: "Bea", recipe: :margherita, top: :golden, bottom: :golden }),
-    guest_for(Order { customer: "Carlo", recipe: :funghi, top: :golden, bottom: :golden }),
-    guest_for(Order { customer: "Dev", recipe: :funghi, top: :charred, bottom: :light }),
+  var game = game_for([
+    patient_guest(Order { customer: "Ada", recipe: :margherita, top: :light, bottom: :golden }),
+    patient_guest(Order { customer: "Bea", recipe: :margherita, top: :golden, bottom: :golden }),
+    patient_guest(Order { customer: "Carlo", recipe: :funghi, top: :golden, bottom: :golden }),
+    patient_guest(Order { customer: "Dev", recipe: :funghi, top: :charred, bottom: :light }),
   ])
-  app.resume()
-  var game = Game(app)
   game.skip(1)
 
   for (ticket, heading, verdict, ordered, score) in [
@@ -229,11 +162,9 @@ test "guests who are served out of turn each get their own card, and the till ad
     ("1", "Ada's Margherita", "★☆☆  Passable  $8", "light 4.0", "★ 6   $42"),
     ("4", "Dev's Funghi", "☆☆☆  Sent back  $0", "charred 7.0", "★ 6   $42"),
   ] {
-    game.press("{ticket}dWW ")
-    game.skip(21)
-    game.press("X")
-    game.skip(21)
-    game.press(" SS{ticket}")
+    game.press(ticket)
+    game.bake_as_in_readme()
+    game.press(ticket)
     lines = game.screen().lines().map(line => "{line.trim()}")
     expect lines[0] == heading and lines[1] == verdict
     expect lines[4].starts_with("TOP served        ordered {ordered}")
@@ -253,14 +184,11 @@ test "guests who are served out of turn each get their own card, and the till ad
 
 test "keys 1 to 6 fill the oven, and the clock keeps its pace however full it is" {
   recipes = [Recipe.margherita, :pepperoni, :funghi, :funghi, :margherita, :pepperoni]
-  var app = App(0)
-  app.open_for(guests_for(recipes))
-  app.resume()
-  var game = Game(app)
+  var game = game_for(guests_for(recipes))
   game.skip(1)
 
-  for index, keys in ["AaaWW", "WW", "DddWW", "Aaaw", "Dddw", ""] {
-    game.press("{index + 1}Www{keys} ")
+  for index, keys in two_rows_keys {
+    game.press("{index + 1}{keys}")
     start = game.app.night.now
     game.wait(1s)
     expect game.app.night.now == start + 10
@@ -342,10 +270,7 @@ test "whatever is pressed, a card stays until Space closes it or the player quit
   is_last_guest: Bool,
   inputs: List<Input>,
 ) {
-  var app = App(0)
-  app.open_for(guests_for([Recipe.funghi, :funghi][..if is_last_guest { 1 } else { 2 }]))
-  app.resume()
-  var game = Game(app)
+  var game = game_for(guests_for([Recipe.funghi, :funghi][..if is_last_guest { 1 } else { 2 }]))
   game.press("1")
   game.bake_briefly()
   game.press("1")
@@ -399,21 +324,13 @@ test "the night closes when its last guest walks out" {
   expect game.screen().contains("CLOSING TIME") and game.screen().count("walked out") == 3
 }
 
-// With `--seed 3` on Payday Friday, Rosa's pizza goes in at once and is left there.
+// Rosa's pizza goes in at once and is left there.
 fn rosa_about_to_leave() -> Game {
-  var game = Game(App(3))
-  game.press("ss\r\r\rdWW ")
+  var game = payday_friday()
+  game.press("\rdWW ")
   game.skip(129)
   game.wait(900ms)
   game
-}
-
-// What the rail says at this ticket's place.
-fn Game.slip(edit self, number: Int) -> Text {
-  @screen()
-    .lines()[number * 2 - 1..=number * 2]
-    .map(line => line.char_list()[min(55, line.char_count())..].map(char => "{char}").join(""))
-    .join("\n")
 }
 
 test "a walkout is shown for three seconds, and only then does a new guest get the number" {
@@ -451,16 +368,11 @@ test "a walkout's number says that nobody is waiting, whatever is on the paddle"
 }
 
 test "the pizza that a guest left is a spare for three seconds, but can be served by number" {
-  var guests = guests_for([:margherita, :margherita]), app = App(0)
+  var guests = guests_for([:margherita, :margherita])
   guests[0].patience = 430
-  app.open_for(guests)
-  app.resume()
-  var game = Game(app)
-  game.press("\rdWW ")
-  game.skip(21)
-  game.press("X")
-  game.skip(21)
-  game.press(" SS")
+  var game = game_for(guests)
+  game.press("\r")
+  game.bake_as_in_readme()
   game.wait(2s)  // Ada walks out half way through.
 
   game.press("\r")
@@ -482,10 +394,7 @@ test "the pizza that a guest left is a spare for three seconds, but can be serve
 }
 
 test "when the only waiting guest walks out, the next comes at once with another number" {
-  var app = App(0)
-  app.open_for(guests_for([:funghi, :funghi]).map(guest => Guest { ..guest, gap: 9000 }))
-  app.resume()
-  var game = Game(app)
+  var game = game_for(guests_for([:funghi, :funghi]).map(guest => Guest { ..guest, gap: 9000 }))
   game.skip(60)
   expect game.slip(1) == "#1 Ada walked out\n"
   expect game.slip(2).starts_with("#2 Bea   Funghi      1:00")
@@ -506,21 +415,6 @@ test "whatever is pressed, there's a screen to show and a key to press" (choices
     expect not game.screen().is_blank()
   }
 }
-
-// Two guests who wait for ten minutes, so that the night outlasts the woodpile.
-fn long_night() -> Game {
-  var app = App(0)
-  app.open_for(guests_for([:margherita, :funghi]).map(guest => guest_for(guest.order)))
-  app.resume()
-  Game(app)
-}
-
-fn Game.skip_to(edit self, tick: Int) {
-  while @app.night.now < tick { @app.tick() }
-}
-
-// What the top line says of the fire.
-fn Game.gauge(edit self) -> Text { @screen().lines()[0][21..41].trim() }
 
 test "a fire that's left alone burns down to embers, which never go out" {
   var game = long_night()
@@ -549,9 +443,6 @@ test "a minute on the help or on a card burns nothing" {
   game.press(" ")
   expect game.app.screen is :cooking and game.app.night.oven.fire == fire
 }
-
-// The hint, or the refusal that's in its place.
-fn Game.message(edit self) -> Text { @screen().lines()[22] }
 
 test "f fetches the paddle to the counter with a log, and b returns it from the mouth" {
   var game = long_night()
@@ -588,16 +479,13 @@ test "f is refused with a pizza on the paddle" {
 
 test "f fetches a log though the oven is full" {
   var game = long_night()
-  for keys in ["AaaWW", "WW", "DddWW", "Aaaw", "Dddw", ""] { game.press("1Www{keys} ") }
+  game.fill_oven()
   game.press("f")
   expect game.app.night.oven.pizzas.size == 6 and game.app.night.oven.has_log
 
   game.press("1")
   expect game.message() == "There's a log on the paddle."
 }
-
-// Takes a log straight to the fire, through an empty oven.
-const feeding_keys = "fWWAAa "
 
 test "a log goes on from two tiles away, and burns for 90 seconds from then" {
   var game = long_night()
@@ -620,14 +508,6 @@ test "a log goes on from two tiles away, and burns for 90 seconds from then" {
     game.skip_to(tick)
     expect game.gauge() == gauge
   }
-}
-
-// The fire was fed at 10.0 s, and the blade is beside it with another log.
-fn at_a_full_fire() -> Game {
-  var game = long_night()
-  game.skip(10)
-  game.press(feeding_keys.repeat(2))
-  game
 }
 
 test "a full fire takes no log until one burns out, and the log doesn't burn while it waits" {
@@ -700,10 +580,6 @@ test "the next night opens with a new fire and a full pile, though a log was hel
   expect game.gauge() == "100% 1:00  pile 6" and not game.app.night.oven.has_log
 }
 
-fn Game.degrees_at(self, tile: Point) -> Int {
-  (@app.night.oven.stone.heat_at(tile) else panic("not stone")) / 100
-}
-
 test "a stronger fire browns tops and warms cold stone faster, and leaves bottoms as they were" {
   (logs, percent, darkest_top, recovered) =
     each((0, 40, 13, 342), (1, 70, 23, 351), (2, 100, 34, 358), (3, 130, 44, 364))
@@ -740,7 +616,7 @@ test "the help teaches the fire and its keys, and fits the smallest terminal" {
   }
 }
 
-// The fire as the ticket tells it: when each log burns out, and where the others are.
+// A model of the fire that shares no code with it: when each log burns out, and where the rest are.
 type Woodshed { ends: List<Int> = [600, 900], pile: Int = 6, is_carrying: Bool = false }
 
 fn Woodshed.burning(self, now: Int) -> List<Int> { @ends.filter(end => end > now) }
@@ -764,14 +640,14 @@ fn Woodshed.gauge(self, now: Int) -> Text {
   "{40 + 30 * @burning(now).size}% {seconds / 60}:{(seconds % 60).zero_pad(2)}  pile {@pile}"
 }
 
-table Chore | keys: Str | ticks: Int {
-  fetch     | "f"       | 0
-  feed      | "fWWAAa " | 1
-  space     | " "       | 0
-  bring_out | "DDSSb"   | 1
-  bake      | "1dWW "   | 1
-  fumble    | "xc\rb"   | 0
-  wait      | ""        | 299
+table Chore | keys: Str    | ticks: Int {
+  fetch     | "f"          | 0
+  feed      | feeding_keys | 1
+  space     | " "          | 0
+  bring_out | "DDSSb"      | 1
+  bake      | "1dWW "      | 1
+  fumble    | "xc\rb"      | 0
+  wait      | ""           | 299
 }
 
 test "whatever the cook does, the fire and the pile agree with a plain count of the logs" (
@@ -790,15 +666,6 @@ test "whatever the cook does, the fire and the pile agree with a plain count of 
     expect game.app.night.oven.has_log == shed.is_carrying
   }
 }
-
-// A rainy Friday with `--seed 3`, as it opens.
-fn rainy_friday() -> Game {
-  var game = Game(App(3))
-  game.press("\r\r")
-  game
-}
-
-fn Game.blade(self) -> Point { @app.night.oven.paddle.blade }
 
 // Presses Tab this many times, and returns where the blade was after each.
 fn Game.make_rounds(edit self, presses: Int) -> List<Point> {
@@ -850,8 +717,7 @@ test "Tab goes on from the pizza over the blade, or else starts with a ticket's 
 }
 
 test "Tab goes by ticket number, and leaves the pizzas as they lay" {
-  var game = Game(App(3))
-  game.press("ss\r\r")
+  var game = payday_friday()
   game.skip(10)
   expect game.slip(2).starts_with("#2 Pia ")
 
@@ -871,12 +737,10 @@ test "Tab visits the spares after the tickets, oldest first" {
 }
 
 test "a walkout's pizza goes with the spares, and a new guest's by their number" {
-  var guests = guests_for([:funghi, :margherita, :pepperoni]), app = App(0)
+  var guests = guests_for([:funghi, :margherita, :pepperoni])
   (guests[0].patience, guests[1].gap) = (10, 50)
-  app.open_for(guests)
-  app.resume()
-  app.tick()
-  var game = Game(app)
+  var game = game_for(guests)
+  game.skip_to(1)
   (adas, beas, carlos) = (Point(8, 10), Point(20, 10), Point(14, 10))
   game.press("1WWAaa 2WWDdd SS")
   game.skip(1)
@@ -889,7 +753,7 @@ test "a walkout's pizza goes with the spares, and a new guest's by their number"
 
 test "in a full oven, Tab goes round the front row and passes over the pizzas behind it" {
   var game = long_night()
-  for keys in ["AaaWW", "WW", "DddWW", "Aaaw", "Dddw", ""] { game.press("1Www{keys} ") }
+  game.fill_oven()
   expect game.make_rounds(4) == two_rows[3..] + [two_rows[3]]
 }
 
@@ -957,8 +821,8 @@ test "the help names every key, and has a blank line above its last" {
 }
 
 // The oven's tiles that have some blue on them. Each is two cells wide, below the top line.
-fn Game.blue_tiles(self, palette: ColorSupport) -> Set<Point> {
-  cells = blue_cells(render(@app, :colors, 80, 24), palette)
+fn Game.blue_tiles(edit self, palette: ColorSupport) -> Set<Point> {
+  cells = blue_cells(@frame(:colors), palette)
   Set.of(cells.filter(cell => cell.x < 54).map(cell => Point(cell.x / 2, cell.y - 1)))
 }
 
@@ -1018,8 +882,7 @@ test "Tab takes a trapped blade to the pizza that lies in the mouth" {
 
 // Pia's pizza is at the back, behind two spares and Rosa's, which is over the blade.
 fn with_pia_walled_in() -> Game {
-  var game = Game(App(3))
-  game.press("ss\r\r")
+  var game = payday_friday()
   game.skip(10)
   game.press("2WWWW 1WwwDdd 1WwwAaa 1Www ")
   game
@@ -1104,8 +967,8 @@ test "a refusal gives way to the hint when a new ticket makes it false, and othe
     ("5", "Nobody is waiting on #5.", false),
   )
 
-  var game = Game(App(3))
-  game.press("ss\r\r\rdWW ")
+  var game = payday_friday()
+  game.press("\rdWW ")
   game.skip(7)
   game.press(key)
   while game.app.night.now <= 100 {
@@ -1181,7 +1044,8 @@ test "b is refused with nothing on the paddle, and a number with six pizzas in t
   game.press("b")
   expect game.message() == "There's no pizza on the paddle."
 
-  game.press("1WwwAaaWW 1WwwWW 1WwwDddWW 1WwwAaaw 1WwwDddw 1Www 1")
+  game.fill_oven()
+  game.press("1")
   expect game.message() == "The oven holds six pizzas. Serve or bin one first."
 }
 
@@ -1206,8 +1070,7 @@ test "after a spell in the dome, the hint says that the top's done" {
 }
 
 test "the gauge turns to the warning color over embers, and a guest's time at 0:30" {
-  var game = Game(App(3))
-  game.press("ss\r\r")
+  var game = payday_friday()
   for (tick, text, style) in [
     (0, "pile 6", labels.plain),
     (899, "pile 6", labels.plain),
@@ -1224,8 +1087,7 @@ test "the gauge turns to the warning color over embers, and a guest's time at 0:
 
 test "the pizza over the blade has its number highlighted, there and on the rail" {
   (highlighted, usual) = ([labels.active_badge; 2], [labels.badge; 2])
-  var game = Game(App(3))
-  game.press("ss\r\r")
+  var game = payday_friday()
   game.skip(10)
   game.press("1WWA 2WWD ")
   expect game.styles_of("#1") == usual and game.styles_of("#2") == highlighted
