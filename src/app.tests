@@ -1,31 +1,27 @@
 import random
-import ./helpers { cooking_for, guests_for, set_down_at, two_rows }
+import ./helpers { Cook, cooking_for, guests_for, two_rows }
 import ./hints
 import ./pizza { Recipe }
 import ./reach { Direction }
 
-fn App.slide(edit self, direction: Direction, tiles: Int) {
-  for _ in 0..tiles { @work(:slide(direction)) }
-}
-
 test "Enter makes no second pizza for a ticket, and gives a spare to nobody" {
   var app = cooking_for(guests_for([:funghi]))
   app.use_next_ticket()
-  app.slide(:inward, 14)
+  app.slide_by(:inward, 14)
   app.work(:pick_up_or_set_down)
   app.use_next_ticket()
   expect app.notice() == "Every ticket has its pizza already." and app.night.oven.pizzas.size == 1
 
   // Making another by number leaves the first as a spare.
   app.use_ticket(1)
-  app.slide(:inward, 7)
-  app.slide(:right, 6)
+  app.slide_by(:inward, 7)
+  app.slide_by(:right, 6)
   app.work(:pick_up_or_set_down)
   app.tick()
-  app.slide(:left, 6)
-  app.slide(:inward, 7)
+  app.slide_by(:left, 6)
+  app.slide_by(:inward, 7)
   app.work(:pick_up_or_set_down)
-  app.slide(:outward, 14)
+  app.slide_by(:outward, 14)
   app.use_next_ticket()
   expect app.notice() is some(notice) and notice.starts_with("That pizza is a spare")
 
@@ -40,7 +36,7 @@ test "Enter serves an adopted pizza to its own guest, though an older one has be
   for _ in 0..4 { app.tick() }
   for spot in two_rows[..2] {
     app.use_next_ticket()
-    set_down_at(edit app.night, spot)
+    app.night.set_down_at(spot)
   }
 
   // Ada and Bea walk out, so Carlo adopts the first pizza, and Dev the one over the blade.
@@ -50,7 +46,7 @@ test "Enter serves an adopted pizza to its own guest, though an older one has be
   // Carlo walks out too, while Dev's is being brought out.
   app.work(:pick_up_or_set_down)
   while app.night.now < 120 { app.tick() }
-  app.slide(:outward, 14)
+  app.slide_by(:outward, 14)
   app.use_next_ticket()
   expect app.screen is :served(order, _) and order.customer == "Dev"
 }
@@ -60,12 +56,12 @@ test "Enter works whenever a hint says to press it, however full the oven and th
   var app = cooking_for(guests_for([Recipe.funghi, :pepperoni][..tickets]))
   for spot in two_rows[..pizzas] {
     app.use_ticket(1)
-    set_down_at(edit app.night, spot)
+    app.night.set_down_at(spot)
   }
 
   if each(false, true) { app.tick() }
   if each(false, true) { app.work(:pick_up_or_set_down) }
-  for _ in 0..tiles_out { app.work(:slide(:outward)) }
+  app.slide_by(:outward, tiles_out)
 
   if hints.hint(app.night).contains("Press Enter") {
     app.use_next_ticket()
@@ -73,20 +69,13 @@ test "Enter works whenever a hint says to press it, however full the oven and th
   }
 }
 
-fn App.come_out(edit self) {
-  @slide(:outward, 15)
-  across = 14 - @night.oven.paddle.blade.x
-  @slide(if across < 0 { :left } else { :right }, across.abs())
-  @slide(:outward, 15)
-}
-
 // Takes the blade straight at a pizza, and tries to bring that out and serve it.
 fn App.fetch(edit self, pizza: Pizza) {
   @come_out()
   @work(:bin)
   offset = pizza.center.minus(@night.oven.paddle.blade)
-  @slide(if offset.x < 0 { :left } else { :right }, offset.x.abs())
-  @slide(if offset.y < 0 { :inward } else { :outward }, offset.y.abs())
+  @slide_by(if offset.x < 0 { :left } else { :right }, offset.x.abs())
+  @slide_by(if offset.y < 0 { :inward } else { :outward }, offset.y.abs())
   if @night.oven.hold is none { @work(:pick_up_or_set_down) }
   @come_out()
   @use_next_ticket()
@@ -103,11 +92,11 @@ fn App.blunder(edit self, edit rng: random.Rng) {
     1 => @use_ticket(1 + rng.below(6))
     2 => if rng.choice(@night.oven.pizzas) is some(pizza) { @fetch(pizza) }
     3 => @work([Move.lift_or_lower, :turn(:clockwise), :bin][rng.below(3)])
-    4 => @slide(Direction.all[rng.below(4)], rng.below(9))
+    4 => @slide_by(Direction.all[rng.below(4)], rng.below(9))
     else => {
       @use_ticket(1 + rng.below(6))
-      @slide(:inward, 6 + rng.below(10))
-      @slide(if rng.below(2) == 0 { :left } else { :right }, rng.below(10))
+      @slide_by(:inward, 6 + rng.below(10))
+      @slide_by(if rng.below(2) == 0 { :left } else { :right }, rng.below(10))
       @work(:pick_up_or_set_down)
     }
   }
@@ -170,9 +159,9 @@ fn crammed(seed: Int) -> App {
   for _ in 0..5 { app.tick() }
   for depth in [15, 15, 15, 6, 6, 6, 6, 6] {
     if app.night.oven.pizzas.size < 6 { app.use_ticket(1 + rng.below(6)) } else { break }
-    app.slide(:inward, 6)
-    app.slide(if rng.below(2) == 0 { :left } else { :right }, rng.below(9))
-    app.slide(:inward, depth - 6)
+    app.slide_by(:inward, 6)
+    app.slide_by(if rng.below(2) == 0 { :left } else { :right }, rng.below(9))
+    app.slide_by(:inward, depth - 6)
     app.work(:pick_up_or_set_down)
     if app.night.oven.hold is none { continue }
 
@@ -220,7 +209,7 @@ fn before_much_happens(errand: Errand) -> App {
   spots = if errand is :in_a_full_oven { two_rows[..] } else { two_rows[3..5] }
   for index, spot in spots {
     app.use_ticket(min(index + 1, 2))
-    set_down_at(edit app.night, spot)
+    app.night.set_down_at(spot)
   }
 
   app.tick()
@@ -234,8 +223,8 @@ fn before_much_happens(errand: Errand) -> App {
     :with_beas_dough => app.use_ticket(2)
     :at_a_full_fire => for _ in 0..2 {
       app.work(:fetch_log)
-      app.slide(:inward, 11)
-      app.slide(:left, 9)
+      app.slide_by(:inward, 11)
+      app.slide_by(:left, 9)
       app.work(:pick_up_or_set_down)
     }
     :in_a_full_oven => app.come_out()

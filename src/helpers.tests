@@ -5,7 +5,10 @@ import ./crowd { Guest }
 import ./floor { Point }
 import ./night { Night }
 import ./order { Order }
+import ./oven { Oven }
 import ./pizza { Recipe }
+import ./reach { Direction }
+import ./refusal { Refusal }
 
 const names = ["Ada", "Bea", "Carlo", "Dev", "Elsa", "Femi", "Gino"]
 
@@ -43,17 +46,67 @@ pub const two_rows = [
   Point(14, 12),
 ]
 
-// Takes a pizza that's just been made to a spot on the stone, and leaves the blade under it.
-pub fn set_down_at(edit night: Night, spot: Point) {
-  for _ in 0..6 { night.work(:slide(:inward)) }
-  across = spot.x - night.oven.paddle.blade.x
-  for _ in 0..across.abs() {
-    night.work(:slide(if across < 0 { :left } else { :right }))
+// Whatever a test can work the paddle through, so that each route is written once.
+pub trait Cook {
+  blade(self) -> Point
+  slide_once(edit self, direction: Direction)
+  load_log(edit self) fails Refusal
+  set_down(edit self) fails Refusal
+}
+
+Oven is Cook {
+  fn blade(self) -> Point { @paddle.blade }
+  fn slide_once(edit self, direction: Direction) { _ = reach.slide(edit self, direction) }
+  fn load_log(edit self) { @fetch_log() }
+  fn set_down(edit self) { @pick_up_or_set_down() }
+}
+
+Night is Cook {
+  fn blade(self) -> Point { @oven.paddle.blade }
+
+  fn slide_once(edit self, direction: Direction) {
+    @work(:slide(direction)) catch _ { panic("a slide is never refused") }
   }
 
-  depth = night.oven.paddle.blade.y - spot.y
-  for _ in 0..depth { night.work(:slide(:inward)) }
-  night.work(:pick_up_or_set_down)
+  fn load_log(edit self) { @work(:fetch_log) }
+  fn set_down(edit self) { @work(:pick_up_or_set_down) }
+}
+
+App is Cook {
+  fn blade(self) -> Point { @night.oven.paddle.blade }
+  fn slide_once(edit self, direction: Direction) { @work(:slide(direction)) }
+  fn load_log(edit self) { @work(:fetch_log) }
+  fn set_down(edit self) { @work(:pick_up_or_set_down) }
+}
+
+pub fn Cook.slide_by(edit self, direction: Direction, tiles: Int) {
+  for _ in 0..tiles { @slide_once(direction) }
+}
+
+pub fn Cook.slide_to_column(edit self, column: Int) {
+  across = column - @blade().x
+  @slide_by(if across < 0 { :left } else { :right }, across.abs())
+}
+
+// Takes a pizza that's just been made to a spot on the stone, and leaves the blade under it.
+pub fn Cook.set_down_at(edit self, spot: Point) {
+  @slide_by(:inward, 6)
+  @slide_to_column(spot.x)
+  @slide_by(:inward, @blade().y - spot.y)
+  @set_down()
+}
+
+// Fetches a log, and takes it straight to the fire.
+pub fn Cook.carry_log(edit self) {
+  @load_log()
+  @slide_by(:inward, 8)
+  @slide_by(:left, 9)
+}
+
+pub fn Cook.come_out(edit self) {
+  @slide_by(:outward, 15)
+  @slide_to_column(14)
+  @slide_by(:outward, 15)
 }
 
 // The numbers from 16 to 231 are a cube of these levels, and those above it are grays.

@@ -1,6 +1,6 @@
 import ./crowd { Guest }
 import ./floor { Point }
-import ./helpers { guests_for, night_of, set_down_at, two_rows }
+import ./helpers { Cook, guests_for, night_of, two_rows }
 import ./pizza { Recipe, Slice, slice_count }
 
 test "the hints follow a pizza from its ticket until it's overdone" {
@@ -11,7 +11,7 @@ test "the hints follow a pizza from its ticket until it's overdone" {
   expect hint(night).starts_with("Push it into the oven")
 
   night.work(:slide(:right))
-  for _ in 0..8 { night.work(:slide(:inward)) }
+  night.slide_by(:inward, 8)
   expect hint(night).starts_with("Set it on hot stone")
 
   night.work(:pick_up_or_set_down)
@@ -28,14 +28,14 @@ test "the hints follow a pizza from its ticket until it's overdone" {
   for _ in 0..100 { night.tick() }
   expect hint(night).starts_with("It's getting too dark")
 
-  for _ in 0..8 { night.work(:slide(:outward)) }
+  night.slide_by(:outward, 8)
   expect hint(night).starts_with("Press Enter to serve Ada")
 }
 
 test "the hints say to lift a pizza whose bottom is done, and when its guest has gone" {
   var night = night_of([:funghi])
   night.make(1)
-  set_down_at(edit night, Point(21, 8))
+  night.set_down_at(Point(21, 8))
   for _ in 0..470 { night.tick() }
   expect hint(night).starts_with("The bottom's done")
 
@@ -50,10 +50,10 @@ test "with a ticket waiting and the oven full, the hint is to make room" {
   var night = night_of([Recipe.funghi, :pepperoni])
   for spot in two_rows {
     night.make(1)
-    set_down_at(edit night, spot)
+    night.set_down_at(spot)
   }
 
-  for _ in 0..6 { night.work(:slide(:outward)) }
+  night.slide_by(:outward, 6)
   expect hint(night) == "A ticket is NEW, but the oven is full. Serve or bin a pizza first."
 }
 
@@ -72,7 +72,7 @@ test "the hint for a spare changes as it burns" {
   guests[0].patience = 1
   var night = Night(guests)
   night.make(1)
-  set_down_at(edit night, Point(8, 8))
+  night.set_down_at(Point(8, 8))
   night.tick()
   while night.oven.pizzas[0].slices.all(slice => slice.top < 95_000) {
     expect hint(night) == keep_it
@@ -82,26 +82,19 @@ test "the hint for a spare changes as it burns" {
   expect hint(night) == bin_it
 }
 
-// Fetches a log, and takes it to the fire.
-fn carry_log(edit night: Night) {
-  night.work(:fetch_log)
-  for _ in 0..8 { night.work(:slide(:inward)) }
-  for _ in 0..9 { night.work(:slide(:left)) }
-}
-
 test "the hints follow a log from the pile to the fire, and say what to do if that's full" {
   var night = night_of([:margherita])
   night.work(:fetch_log)
   expect hint(night).starts_with("Carry the log left to the fire")
 
   night.work(:bin)
-  carry_log(edit night)
+  night.carry_log()
   expect hint(night) == "Press Space to put the log on the fire."
 
   night.work(:pick_up_or_set_down)
   expect hint(night).starts_with("A ticket is NEW")
 
-  if each(false, true) { carry_log(edit night) } else { night.work(:fetch_log) }
+  if each(false, true) { night.carry_log() } else { night.work(:fetch_log) }
   expect hint(night).starts_with("Three logs are burning")
 }
 
@@ -114,13 +107,13 @@ test "over embers the hint is to press f, unless a pizza is over the blade or th
   expect hint(night).contains("Press f")
 
   night.make(1)
-  set_down_at(edit night, Point(20, 8))
+  night.set_down_at(Point(20, 8))
   expect hint(night).starts_with("Turn the pale side")
 
-  for _ in 0..3 { night.work(:slide(:outward)) }
+  night.slide_by(:outward, 3)
   for _ in 0..6 {
     expect hint(night) == "The fire is down to embers. Press f to fetch a log."
-    carry_log(edit night)
+    night.carry_log()
     night.work(:pick_up_or_set_down)
     for _ in 0..900 { night.tick() }
   }

@@ -1,7 +1,7 @@
 import random
 import ./crowd { Crowd }
 import ./floor { Point }
-import ./helpers { guests_for, set_down_at }
+import ./helpers { Cook, guests_for }
 import ./order { Doneness }
 import ./pizza { Recipe }
 
@@ -16,7 +16,7 @@ fn busy_night() -> Night {
   var night = Night(guests)
   for index, spot in [Point(8, 5), Point(20, 11), Point(15, 4)] {
     night.make(index + 1)
-    set_down_at(edit night, spot)
+    night.set_down_at(spot)
     for _ in 0..100 { night.tick() }
   }
 
@@ -109,7 +109,7 @@ fn two_pizzas(seed: Int) -> Night {
   night.tick()
   for index, column in [21, 7 + rng.below(8)] {
     night.make(index + 1)
-    set_down_at(edit night, Point(column, 5 + rng.below(7)))
+    night.set_down_at(Point(column, 5 + rng.below(7)))
   }
 
   if rng.below(3) == 0 { night.work(:lift_or_lower) }

@@ -1,6 +1,6 @@
 import ./crowd { Crowd }
 import ./floor { Point }
-import ./helpers { guests_for, night_of, set_down_at, two_rows }
+import ./helpers { Cook, guests_for, night_of, two_rows }
 import ./order { Doneness, Order, Side }
 import ./pizza { Slice, slice_count }
 
@@ -45,13 +45,13 @@ fn takings(turns_at_half_time: Int) -> Int {
   var night = night_of([:margherita])
   night.make(1)
   night.work(:slide(:right))
-  for _ in 0..8 { night.work(:slide(:inward)) }
+  night.slide_by(:inward, 8)
   night.work(:pick_up_or_set_down)
   for _ in 0..210 { night.tick() }
   for _ in 0..turns_at_half_time { night.work(:turn(:clockwise)) }
   for _ in 0..210 { night.tick() }
   night.work(:pick_up_or_set_down)
-  for _ in 0..8 { night.work(:slide(:outward)) }
+  night.slide_by(:outward, 8)
   _ = night.serve(1)
   night.dollars()
 }
@@ -67,7 +67,7 @@ test "each pizza in a crowded oven cooks just as it would alone" {
   var crowded = night_of(recipes)
   for index, spot in spots {
     crowded.make(index + 1)
-    set_down_at(edit crowded, spot)
+    crowded.set_down_at(spot)
   }
 
   for _ in 0..30 { crowded.tick() }
@@ -75,7 +75,7 @@ test "each pizza in a crowded oven cooks just as it would alone" {
   for index, spot in spots {
     var alone = night_of(recipes)
     alone.make(index + 1)
-    set_down_at(edit alone, spot)
+    alone.set_down_at(spot)
     for _ in 0..30 { alone.tick() }
     expect crowded.oven.pizzas[index].slices == alone.oven.pizzas[0].slices
     expect crowded.oven.stone.heat_at(spot) == alone.oven.stone.heat_at(spot)
@@ -211,9 +211,9 @@ test "a ticket keeps a pizza that burns after it's adopted, and a burnt spare ca
   var night = Night(guests_for([Recipe.funghi; 3]).map(guest => Guest { ..guest, patience: 6000 }))
   night.tick()
   night.make(1)
-  set_down_at(edit night, Point(8, 8))
+  night.set_down_at(Point(8, 8))
   night.make(1)
-  set_down_at(edit night, Point(14, 10))
+  night.set_down_at(Point(14, 10))
   for _ in 0..1500 { night.tick() }
   expect night.oven.pizzas.all(pizza => night.visits[1].guest.order.is_too_dark(pizza))
   expect has_pizza(night.visits[1], 0)
@@ -223,9 +223,9 @@ test "a ticket keeps a pizza that burns after it's adopted, and a burnt spare ca
   night.work(:bin)
   expect has_pizza(night.visits[0], none) and has_pizza(night.visits[2], none)
 
-  for _ in 0..8 { night.work(:slide(:inward)) }
+  night.slide_by(:inward, 8)
   night.work(:pick_up_or_set_down)
-  for _ in 0..8 { night.work(:slide(:outward)) }
+  night.slide_by(:outward, 8)
   expect night.serve(3) == 2 and night.visits[2].grade() == :sent_back
 }
 

@@ -1,10 +1,10 @@
 import ./floor { Point }
-import ./helpers { guests_for, night_of, set_down_at }
+import ./helpers { Cook, guests_for, night_of }
 
 test "the panel lists the tickets, and the slices as they lie in the oven" {
   var night = night_of([:margherita, :funghi])
   night.make(1)
-  for _ in 0..10 { night.work(:slide(:inward)) }
+  night.slide_by(:inward, 10)
   night.work(:pick_up_or_set_down)
   for _ in 0..200 { night.tick() }
   night.work(:turn(:clockwise))
@@ -58,7 +58,7 @@ test "each walkout has its own three seconds on the rail, in the warning color" 
 fn unevenly_baked(facing: Int) -> Night {
   var night = night_of([:margherita])
   night.make(1)
-  set_down_at(edit night, Point(15, 10))
+  night.set_down_at(Point(15, 10))
   for _ in 0..facing { night.work(:turn(:clockwise)) }
   for _ in 0..420 { night.tick() }
   night

@@ -1,4 +1,4 @@
-import ./helpers { guests_for, night_of, set_down_at, two_rows }
+import ./helpers { Cook, guests_for, night_of, two_rows }
 import ./pizza { Recipe }
 
 fn pairs(night: Night) -> List<(Int, Size?)> {
@@ -14,7 +14,7 @@ test "a pizza is meant for the ticket that it was made for, even if an older one
 test "serving one ticket with another's pizza swaps their pizzas" {
   var night = night_of([:funghi, :pepperoni, :funghi, :funghi])
   night.make(1)
-  for _ in 0..10 { night.work(:slide(:inward)) }
+  night.slide_by(:inward, 10)
   night.work(:pick_up_or_set_down)
   night.make(3)
   _ = night.serve(1)
@@ -44,7 +44,7 @@ test "of two spares, a ticket adopts the older" {
   var night = Night(guests_for([:funghi, :funghi]))
   for spot in two_rows[..3] {
     night.make(1)
-    set_down_at(edit night, spot)
+    night.set_down_at(spot)
   }
 
   night.tick()
@@ -81,7 +81,7 @@ test "a ticket keeps its pizza, whatever happens to the other tickets and pizzas
 
     before = night
     match step {
-      :bake(_) => set_down_at(edit night, two_rows[night.oven.pizzas.size - 1])
+      :bake(_) => night.set_down_at(two_rows[night.oven.pizzas.size - 1])
       :bin(_) => night.work(:bin)
       :serve(_, number) => _ = night.serve(number) catch _ { night.work(:bin) }
       :wait => for _ in 0..5 { night.tick() }
@@ -131,7 +131,7 @@ test "for three seconds after any walkout, no ticket gets its number or its pizz
     }
 
     match step {
-      :bake(_) => set_down_at(edit night, two_rows[night.oven.pizzas.size - 1])
+      :bake(_) => night.set_down_at(two_rows[night.oven.pizzas.size - 1])
       :bin(_) => night.work(:bin)
       :serve(_, number) => _ = night.serve(number) catch _ { night.work(:bin) }
       :wait => {}
@@ -147,7 +147,7 @@ test "pizzas are named by number, lowest first, and then the spares are counted"
   var night = night_of([Recipe.funghi, :funghi, :funghi, :pepperoni])
   for index, number in [4, 4, 1] {
     night.make(number)
-    set_down_at(edit night, two_rows[index])
+    night.set_down_at(two_rows[index])
   }
 
   expect name_pizzas(night, night.oven.pizzas) == "#1, #4, 1 spare"

@@ -1,22 +1,14 @@
 import random
-import ./helpers { two_rows }
+import ./helpers { Cook, two_rows }
 import ./oven { capacity }
 import ./pizza { Recipe, Spin }
-
-fn slide_by(edit oven: Oven, direction: Direction, tiles: Int) {
-  for _ in 0..tiles { _ = slide(edit oven, direction) }
-}
 
 // Sets a pizza at each spot, and brings the paddle back to the counter.
 fn oven_with(spots: [Point]) -> Oven {
   var oven = Oven.new()
   for spot in spots {
     _ = oven.load(:margherita)
-    slide_by(edit oven, :inward, 6)
-    across = spot.x - oven.paddle.blade.x
-    slide_by(edit oven, if across < 0 { :left } else { :right }, across.abs())
-    slide_by(edit oven, :inward, oven.paddle.blade.y - spot.y)
-    oven.pick_up_or_set_down()
+    oven.set_down_at(spot)
   }
 
   if spots.size < capacity {
@@ -35,9 +27,9 @@ test "six pizzas fit, and a seventh is refused" {
 
 test "the paddle reaches around a pizza to turn the one behind it" {
   var oven = oven_with([Point(14, 4), Point(14, 11)])
-  slide_by(edit oven, :right, 3)
-  slide_by(edit oven, :inward, 14)
-  slide_by(edit oven, :left, 3)
+  oven.slide_by(:right, 3)
+  oven.slide_by(:inward, 14)
+  oven.slide_by(:left, 3)
   expect oven.paddle.blade == Point(14, 4) and oven.paddle.grip > 20
 
   oven.turn(:clockwise)
@@ -46,29 +38,29 @@ test "the paddle reaches around a pizza to turn the one behind it" {
 
 test "it can't go straight through to that one" {
   var oven = oven_with([Point(14, 4), Point(14, 11)])
-  slide_by(edit oven, :inward, 14)
+  oven.slide_by(:inward, 14)
   expect oven.paddle.blade == Point(14, 9) and oven.touched() == 1
 }
 
 test "the handle can't swing through a pizza to its other side" {
   var oven = oven_with([Point(14, 11)])
-  slide_by(edit oven, :right, 3)
-  slide_by(edit oven, :inward, 14)
-  slide_by(edit oven, :left, 12)
+  oven.slide_by(:right, 3)
+  oven.slide_by(:inward, 14)
+  oven.slide_by(:left, 12)
   expect oven.paddle.blade == Point(14, 4) and oven.paddle.grip > 20
 }
 
 test "the handle threads between two pizzas that sit side by side" {
   var oven = oven_with([Point(11, 11), Point(17, 11)])
-  slide_by(edit oven, :inward, 15)
+  oven.slide_by(:inward, 15)
   expect oven.paddle == Paddle { blade: Point(14, 3), grip: 14 }
 }
 
 test "a pizza glances off the side of another" {
   var oven = oven_with([Point(12, 9)])
   _ = oven.load(:funghi)
-  slide_by(edit oven, :right, 3)
-  slide_by(edit oven, :inward, 14)
+  oven.slide_by(:right, 3)
+  oven.slide_by(:inward, 14)
   expect oven.pizzas[1].center == Point(18, 4)
 }
 
@@ -77,8 +69,8 @@ test "a pizza can be pushed up to the fire or the far wall, and no further" {
   var oven = oven_with([])
   _ = oven.load(:funghi)
   if each(false, true) { oven.lift_or_lower() }
-  slide_by(edit oven, :inward, 10)
-  slide_by(edit oven, direction, 15)
+  oven.slide_by(:inward, 10)
+  oven.slide_by(direction, 15)
   expect oven.pizzas[0].center == Point(column, 8)
 }
 
@@ -92,9 +84,9 @@ test "a log glances off nothing, and stops short of a pizza on any side" {
 
   var oven = oven_with([Point(14, 8)])
   oven.fetch_log()
-  slide_by(edit oven, side, aside)
-  slide_by(edit oven, :inward, depth)
-  slide_by(edit oven, other_side, back)
+  oven.slide_by(side, aside)
+  oven.slide_by(:inward, depth)
+  oven.slide_by(other_side, back)
   expect oven.paddle.blade == stop and oven.pizzas[0].center == Point(14, 8)
 }
 
@@ -197,7 +189,7 @@ test "a log can always go back the way it came" (
 test "the blade finds its way around a pizza to the middle of the one behind it" {
   var oven = oven_with([Point(14, 4), Point(14, 11)])
   pizzas = oven.pizzas
-  slide_by(edit oven, :inward, each(0, 7, 9))
+  oven.slide_by(:inward, each(0, 7, 9))
   expect slide_under_first(edit oven, pizzas) == 0
   expect oven.paddle.blade == Point(14, 4) and oven.paddle.clears(Point(14, 11))
 
@@ -227,12 +219,12 @@ fn jumbled_oven(seed: Int) -> Oven {
   for _ in 0..capacity {
     _ = oven.load(:margherita)
     for _ in 0..2 {
-      slide_by(edit oven, :inward, 4 + rng.below(6))
-      slide_by(edit oven, if rng.below(2) == 0 { :left } else { :right }, rng.below(8))
+      oven.slide_by(:inward, 4 + rng.below(6))
+      oven.slide_by(if rng.below(2) == 0 { :left } else { :right }, rng.below(8))
     }
 
     oven.pick_up_or_set_down() catch _ {
-      slide_by(edit oven, :outward, 3)
+      oven.slide_by(:outward, 3)
       _ = oven.unload()
     }
   }

@@ -1,5 +1,5 @@
 import random
-import ./helpers { blue_cells }
+import ./helpers { Cook, blue_cells }
 import ./reach { Direction }
 import ./stone { full_heat }
 
@@ -15,11 +15,11 @@ fn symbols(oven: Oven, scale: Int = 2) -> Text { drawn(oven, scale, :symbols).te
 test "a pizza that's moved shows its browned side, and leaves a cold patch behind" {
   var oven = Oven.new()
   _ = oven.load(:margherita)
-  for _ in 0..12 { _ = reach.slide(edit oven, :inward) }
+  oven.slide_by(:inward, 12)
   oven.pick_up_or_set_down()
   for _ in 0..350 { oven.tick() }
   oven.pick_up_or_set_down()
-  for _ in 0..7 { _ = reach.slide(edit oven, :right) }
+  oven.slide_by(:right, 7)
 
   expect symbols(oven).lines()[3..11].join("\n") == """
     ######^^                                        ######
@@ -41,17 +41,6 @@ test "in color, a cold patch is blue and the hot stone beside it is red" {
   expect cold.blue / 2 > cold.red and hot.red > hot.blue
 }
 
-fn slide_by(edit oven: Oven, direction: Direction, tiles: Int) {
-  for _ in 0..tiles { _ = reach.slide(edit oven, direction) }
-}
-
-fn feed(edit oven: Oven) {
-  oven.fetch_log()
-  slide_by(edit oven, :inward, 8)
-  slide_by(edit oven, :left, 9)
-  oven.feed_fire()
-}
-
 test "each strength has its own symbol for the flames, at every size" {
   var oven = Oven.new()
   for _ in 0..900 { oven.tick() }
@@ -61,7 +50,10 @@ test "each strength has its own symbol for the flames, at every size" {
       .lines()[4 * scale]
       .trim_chars("#")
       .starts_with(symbol.repeat(3 * scale))
-    if symbol != "A" { feed(edit oven) }
+    if symbol != "A" {
+      oven.carry_log()
+      oven.feed_fire()
+    }
   }
 }
 
@@ -94,7 +86,10 @@ test "the woodpile shows each log that's left, at every size" {
     }
 
     for _ in 0..900 { oven.tick() }
-    if logs > 0 { feed(edit oven) }
+    if logs > 0 {
+      oven.carry_log()
+      oven.feed_fire()
+    }
   }
 }
 
@@ -102,13 +97,13 @@ test "a carried log is drawn on the blade, even between two pizzas" {
   var oven = Oven.new()
   for side in [Direction.left, Direction.right] {
     _ = oven.load(:funghi)
-    slide_by(edit oven, side, 3)
-    slide_by(edit oven, :inward, 8)
+    oven.slide_by(side, 3)
+    oven.slide_by(:inward, 8)
     oven.pick_up_or_set_down()
   }
 
   oven.fetch_log()
-  slide_by(edit oven, :inward, each(0, 8, 14))
+  oven.slide_by(:inward, each(0, 8, 14))
   (scale, blade) = (each(2..=4), oven.paddle.blade)
   area = Area { column: 0, row: 0, width: size(scale).0, height: size(scale).1 }
   (column, row) = cell_of(area, blade)
@@ -119,15 +114,19 @@ test "a carried log is drawn on the blade, even between two pizzas" {
 // A pizza bakes somewhere, and is then held a little way off, so that it may shade its patch.
 fn oven_with_patch(edit rng: random.Rng) -> Oven {
   var oven = Oven.new()
-  if rng.below(2) == 0 { feed(edit oven) }
+  if rng.below(2) == 0 {
+    oven.carry_log()
+    oven.feed_fire()
+  }
+
   _ = oven.load(:margherita)
-  slide_by(edit oven, :inward, 6 + rng.below(10))
-  slide_by(edit oven, if rng.below(2) == 0 { :left } else { :right }, rng.below(12))
+  oven.slide_by(:inward, 6 + rng.below(10))
+  oven.slide_by(if rng.below(2) == 0 { :left } else { :right }, rng.below(12))
   oven.pick_up_or_set_down()
   for _ in 0..rng.below(600) { oven.tick() }
 
   oven.lift_or_lower()
-  slide_by(edit oven, Direction.all[rng.below(4)], 2 + rng.below(6))
+  oven.slide_by(Direction.all[rng.below(4)], 2 + rng.below(6))
   for _ in 0..rng.below(200) { oven.tick() }
   oven
 }
