@@ -1,5 +1,5 @@
 import random
-import ./helpers { Cook, cooking_for, guests_for, two_rows }
+import ./helpers { Cook, Packing, cooking_for, crammed, guests_for, two_rows }
 import ./hints
 import ./pizza { Recipe }
 import ./reach { Direction }
@@ -96,7 +96,7 @@ fn App.blunder(edit self, edit rng: random.Rng) {
     else => {
       @use_ticket(1 + rng.below(6))
       @slide_by(:inward, 6 + rng.below(10))
-      @slide_by(if rng.below(2) == 0 { :left } else { :right }, rng.below(10))
+      @swerve(edit rng, 10)
       @work(:pick_up_or_set_down)
     }
   }
@@ -153,28 +153,8 @@ test "a blundering cook gets to closing time, and the rail is always sound" {
   expect not app.night.visits.any(visit => visit.status is :expected)
 }
 
-// Crams pizzas in for any of six tickets. One that's made twice leaves a spare.
-fn crammed(seed: Int) -> App {
-  var app = cooking_for(guests_for([Recipe.funghi; 6])), rng = random.new(seed)
-  for _ in 0..5 { app.tick() }
-  for depth in [15, 15, 15, 6, 6, 6, 6, 6] {
-    if app.night.oven.pizzas.size < 6 { app.use_ticket(1 + rng.below(6)) } else { break }
-    app.slide_by(:inward, 6)
-    app.slide_by(if rng.below(2) == 0 { :left } else { :right }, rng.below(9))
-    app.slide_by(:inward, depth - 6)
-    app.work(:pick_up_or_set_down)
-    if app.night.oven.hold is none { continue }
-
-    // It won't go in.
-    app.come_out()
-    app.work(:bin)
-  }
-
-  app
-}
-
 test "each Tab names just the pizzas between where it started and where it stopped" {
-  var app = crammed(each(0..16))
+  var app = crammed(each(Packing.all), each(0..16))
   for _ in 0..3 {
     round = rail.rest_of_round(app.night)
     app.go_to_next_pizza()

@@ -1,4 +1,5 @@
 import colors { ColorSupport }
+import random
 import extra/tui { Color, Frame }
 import ./app { App }
 import ./crowd { Guest }
@@ -88,6 +89,12 @@ pub fn Cook.slide_to_column(edit self, column: Int) {
   @slide_by(if across < 0 { :left } else { :right }, across.abs())
 }
 
+// Goes left or right at random, by fewer tiles than this.
+pub fn Cook.swerve(edit self, edit rng: random.Rng, limit: Int) {
+  side: Direction = if rng.below(2) == 0 { :left } else { :right }
+  @slide_by(side, rng.below(limit))
+}
+
 // Takes a pizza that's just been made to a spot on the stone, and leaves the blade under it.
 pub fn Cook.set_down_at(edit self, spot: Point) {
   @slide_by(:inward, 6)
@@ -107,6 +114,46 @@ pub fn Cook.come_out(edit self) {
   @slide_by(:outward, 15)
   @slide_to_column(14)
   @slide_by(:outward, 15)
+}
+
+// Jumbled pizzas lie at any depth. In rows, the front ones wall in those at the back, and a ticket
+// that's made twice leaves a spare.
+pub table Packing | tries: Int {
+  jumbled         | 6
+  in_rows         | 8
+}
+
+// Pushes pizzas in at random for six tickets, and bins any that won't go. The blade is left
+// wherever it ends up.
+pub fn crammed(packing: Packing, seed: Int) -> App {
+  var app = cooking_for(guests_for([Recipe.funghi; 6])), rng = random.new(seed)
+  for _ in 0..5 { app.tick() }
+  for tried in 0..packing.tries {
+    if app.night.oven.pizzas.size == 6 { break }
+    match packing {
+      :jumbled => {
+        app.use_ticket(1 + tried)
+        for _ in 0..2 {
+          app.slide_by(:inward, 4 + rng.below(6))
+          app.swerve(edit rng, 8)
+        }
+      }
+      :in_rows => {
+        app.use_ticket(1 + rng.below(6))
+        app.slide_by(:inward, 6)
+        app.swerve(edit rng, 9)
+        if tried < 3 { app.slide_by(:inward, 9) }
+      }
+    }
+
+    app.work(:pick_up_or_set_down)
+    if app.night.oven.hold is not none {
+      app.come_out()
+      app.work(:bin)
+    }
+  }
+
+  app
 }
 
 // The numbers from 16 to 231 are a cube of these levels, and those above it are grays.

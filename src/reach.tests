@@ -1,5 +1,4 @@
-import random
-import ./helpers { Cook, two_rows }
+import ./helpers { Cook, Packing, crammed, two_rows }
 import ./oven { capacity }
 import ./pizza { Recipe, Spin }
 
@@ -213,25 +212,6 @@ test "a pizza that's walled in is passed over, and nothing moves if all of them 
   expect oven.paddle.blade == two_rows[3]
 }
 
-// Pushes pizzas in at random, bins any that won't go, and leaves the blade wherever it ends up.
-fn jumbled_oven(seed: Int) -> Oven {
-  var oven = Oven.new(), rng = random.new(seed)
-  for _ in 0..capacity {
-    _ = oven.load(:margherita)
-    for _ in 0..2 {
-      oven.slide_by(:inward, 4 + rng.below(6))
-      oven.slide_by(if rng.below(2) == 0 { :left } else { :right }, rng.below(8))
-    }
-
-    oven.pick_up_or_set_down() catch _ {
-      oven.slide_by(:outward, 3)
-      _ = oven.unload()
-    }
-  }
-
-  oven
-}
-
 // Every tile that the player can get the blade to with the arrows, by trying them all.
 fn tiles_by_hand(oven: Oven) -> List<Point> {
   var untried: List<Oven> = [oven], seen = Set<(Point, Int?)>()
@@ -250,7 +230,7 @@ fn tiles_by_hand(oven: Oven) -> List<Point> {
 }
 
 test "the blade gets just as near to each pizza's middle as the player could steer it" {
-  start = jumbled_oven(each(0..20))
+  start = crammed(each(Packing.all), each(0..20)).night.oven
   tiles = tiles_by_hand(start)
   for pizza in start.pizzas {
     var oven = copy start

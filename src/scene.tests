@@ -121,7 +121,7 @@ fn oven_with_patch(edit rng: random.Rng) -> Oven {
 
   _ = oven.load(:margherita)
   oven.slide_by(:inward, 6 + rng.below(10))
-  oven.slide_by(if rng.below(2) == 0 { :left } else { :right }, rng.below(12))
+  oven.swerve(edit rng, 12)
   oven.pick_up_or_set_down()
   for _ in 0..rng.below(600) { oven.tick() }
 
