@@ -245,7 +245,8 @@ fn walk(edit night: Night, direction: Direction, tiles: Int) {
   }
 }
 
-test "every order that a guest can give can be cooked perfectly, in time" {
+// A night for each order that there is. From this tick, its guest waits no longer than on Payday.
+fn night_of_each_order(start: Int) -> (Night, Order) {
   order = Order {
     customer: "Ada",
     recipe: each(Recipe.all),
@@ -253,8 +254,23 @@ test "every order that a guest can give can be cooked perfectly, in time" {
     bottom: each(Doneness.all),
   }
 
-  var night = Night.new([Guest { order, patience: Crowd.slammed.patience * 10, gap: 0 }])
+  var night = Night.new([Guest { order, patience: start + Crowd.slammed.patience * 10, gap: 0 }])
+  for _ in 0..start { night.tick() }
   night.make(1)
+  (night, order)
+}
+
+// Sets the pizza down until its bottom is done, and then lifts it until its top is.
+fn finish_here(edit night: Night, order: Order) {
+  night.work(:pick_up_or_set_down)
+  turn_until_done(edit night, order, :bottom)
+  night.work(:lift_or_lower)
+  turn_until_done(edit night, order, :top)
+  night.work(:lift_or_lower)
+}
+
+test "every order that a guest can give can be cooked perfectly, in time" {
+  var (night, order) = night_of_each_order(start: 0)
   walk(edit night, :inward, 8)
   walk(edit night, :right, 9)
   night.work(:pick_up_or_set_down)
@@ -263,12 +279,8 @@ test "every order that a guest can give can be cooked perfectly, in time" {
   turn_until_done(edit night, Order { ..order, bottom: :light }, :bottom)
   night.work(:pick_up_or_set_down)
   walk(edit night, :inward, 4)
-  night.work(:pick_up_or_set_down)
-  turn_until_done(edit night, order, :bottom)
+  finish_here(edit night, order)
 
-  night.work(:lift_or_lower)
-  turn_until_done(edit night, order, :top)
-  night.work(:lift_or_lower)
   walk(edit night, :outward, 6)
   walk(edit night, :left, 4)
   walk(edit night, :outward, 3)
@@ -277,27 +289,14 @@ test "every order that a guest can give can be cooked perfectly, in time" {
 }
 
 test "over embers too, every order can be cooked perfectly, in time" {
-  order = Order {
-    customer: "Ada",
-    recipe: each(Recipe.all),
-    top: each(Doneness.all),
-    bottom: each(Doneness.all),
-  }
-
-  var night = Night.new([Guest { order, patience: 900 + Crowd.slammed.patience * 10, gap: 0 }])
-  for _ in 0..900 { night.tick() }
+  var (night, order) = night_of_each_order(start: 900)
   expect night.oven.fire.strength() is :embers
 
   // Any nearer the fire, a light top would be too dark before a charred bottom was done.
-  night.make(1)
   walk(edit night, :right, 4)
   walk(edit night, :inward, 10)
-  night.work(:pick_up_or_set_down)
-  turn_until_done(edit night, order, :bottom)
+  finish_here(edit night, order)
 
-  night.work(:lift_or_lower)
-  turn_until_done(edit night, order, :top)
-  night.work(:lift_or_lower)
   walk(edit night, :outward, 7)
   _ = night.serve(1)
   expect night.visits[0].grade() == :perfect

@@ -54,6 +54,28 @@ test "of two spares, a ticket adopts the older" {
 type Patience = Int where 1 <= it <= 40
 type Step = bake(TicketNumber) | bin(TicketNumber) | serve(TicketNumber, TicketNumber) | wait
 
+fn Step.makes(self) -> TicketNumber? {
+  if self is :bake(number) | :bin(number) | :serve(number, _) { number } else { none }
+}
+
+// The caller passes the time for a wait. Returns the night as it was between making the step's
+// pizza and using it, or none if there was no such ticket or no room.
+fn Step.play(self, edit night: Night) -> Night? {
+  if @makes() is some(number) {
+    night.make(number) catch _ { return none }
+  }
+
+  made = night
+  match self {
+    :bake(_) => night.set_down_at(two_rows[night.oven.pizzas.size - 1])
+    :bin(_) => night.work(:bin)
+    :serve(_, number) => _ = night.serve(number) catch _ { night.work(:bin) }
+    :wait => {}
+  }
+
+  made
+}
+
 // Only making a ticket a new pizza takes the old one from it, while both are still there.
 fn has_kept_pizzas(now: Night, before: Night, remade: TicketNumber? = none) -> Bool {
   slips(before).all(was => {
@@ -73,21 +95,13 @@ test "a ticket keeps its pizza, whatever happens to the other tickets and pizzas
   for _ in 0..5 { night.tick() }
 
   for step in steps.first_items(30) {
-    if step is :bake(number) | :bin(number) | :serve(number, _) {
-      unmade = night
-      night.make(number) catch _ { continue }  // There's no such ticket, or no room.
-      expect has_kept_pizzas(night, unmade, remade: number)
-    }
-
     before = night
-    match step {
-      :bake(_) => night.set_down_at(two_rows[night.oven.pizzas.size - 1])
-      :bin(_) => night.work(:bin)
-      :serve(_, number) => _ = night.serve(number) catch _ { night.work(:bin) }
-      :wait => for _ in 0..5 { night.tick() }
+    made = step.play(edit night) else continue
+    if step is :wait {
+      for _ in 0..5 { night.tick() }
     }
 
-    expect has_kept_pizzas(night, before)
+    expect has_kept_pizzas(made, before, remade: step.makes()) and has_kept_pizzas(night, made)
   }
 }
 
@@ -125,18 +139,7 @@ test "for three seconds after any walkout, no ticket gets its number or its pizz
 
   for step in steps.first_items(20) {
     watch.wait(if step is :wait { 10 } else { 1 })
-    edit night = watch.night
-    if step is :bake(number) | :bin(number) | :serve(number, _) {
-      night.make(number) catch _ { continue }  // There's no such ticket, or no room.
-    }
-
-    match step {
-      :bake(_) => night.set_down_at(two_rows[night.oven.pizzas.size - 1])
-      :bin(_) => night.work(:bin)
-      :serve(_, number) => _ = night.serve(number) catch _ { night.work(:bin) }
-      :wait => {}
-    }
-
+    _ = step.play(edit watch.night)
     expect watch.has_passed_nothing_on()
   }
 
