@@ -1,5 +1,4 @@
 import random
-import ./reach { Direction }
 
 // Moves the whole paddle in (negative) or out, and returns how many tiles it got.
 fn Oven.push(edit self, tiles: Int) -> Int {
@@ -137,8 +136,13 @@ test "a log gives its heat to the last of its ticks" {
   expect oven.pizzas[0].slices[0].top == 130 + 91
 }
 
+// The rest is for reach.tests. It's here since only this module can put a pizza or the paddle
+// somewhere without steering it there.
+
+pub fn with_paddle(oven: Oven, paddle: Paddle) -> Oven { Oven { ..oven, paddle } }
+
 // Up to six pizzas, anywhere that they could lie, however they might have got there.
-fn scattered_oven(seed: Int) -> Oven {
+pub fn scattered_oven(seed: Int) -> Oven {
   var rng = random.new(seed), pizzas = List<Pizza>()
   for id in 0..60 {
     center = Point(rng.below(floor.columns), rng.below(last_baking_row + 1))
@@ -155,75 +159,19 @@ fn scattered_oven(seed: Int) -> Oven {
 
 // The oven with the blade on each tile where setting a pizza down could leave it, and the handle in
 // each gap that it could come through.
-fn Oven.with_each_place_under_a_pizza(self) -> List<Oven> {
+pub fn with_each_place_under_a_pizza(oven: Oven) -> List<Oven> {
   var ovens = List<Oven>()
-  for pizza in @pizzas {
+  for pizza in oven.pizzas {
     for tile in 0..25 {
       blade = pizza.center.plus(Point(tile % 5 - 2, tile / 5 - 2))
       for grip in 0..floor.columns {
         paddle = Paddle { blade, grip }
-        if @has_room_for(paddle) and not @has_room_for(Paddle { blade, grip: grip - 1 }) {
-          ovens.push(Oven { ..self, paddle })
+        if oven.has_room_for(paddle) and not oven.has_room_for(Paddle { blade, grip: grip - 1 }) {
+          ovens.push(with_paddle(oven, paddle))
         }
       }
     }
   }
 
   ovens
-}
-
-fn Oven.has_jumped_since(self, before: Oven) -> Bool {
-  @paddle.blade.squared_distance(before.paddle.blade) > 1
-}
-
-// Tries every run of arrows, until one brings the blade right out.
-fn Oven.has_way_out(self, may_jump: Bool) -> Bool {
-  var untried: List<Oven> = [self], seen = Set<Paddle>()
-  while untried.pop() is some(from) {
-    if from.paddle.blade.y == counter_row { return true }
-    for direction in [Direction.inward, :left, :right, :outward] {
-      var next = from
-      _ = reach.slide(edit next, direction)
-      expect next == Oven { ..self, paddle: next.paddle }
-      if (may_jump or not next.has_jumped_since(from)) and seen.add(next.paddle) {
-        untried.push(next)
-      }
-    }
-  }
-
-  false
-}
-
-test "wherever the pizzas lie, the arrows bring the empty blade out, and it jumps only if it must" {
-  for oven in scattered_oven(each(0..12)).with_each_place_under_a_pizza() {
-    expect oven.has_way_out(may_jump: true)
-    for direction in Direction.all {
-      var next = copy oven
-      _ = reach.slide(edit next, direction)
-      if next.has_jumped_since(oven) { expect not oven.has_way_out(may_jump: false) }
-    }
-  }
-}
-
-// How near the blade gets to this pizza's middle, as a squared distance, if it gets under it at
-// all.
-fn Oven.nearest_to(self, pizza: Pizza) -> Int? {
-  var oven = copy self
-  if reach.slide_under_first(edit oven, [pizza]) is none { return none }
-  oven.paddle.blade.squared_distance(pizza.center)
-}
-
-test "a trapped blade finds its way to its own pizza, and to all that it could from the counter" {
-  // These are the first seeds whose ovens have a trap.
-  at_counter = scattered_oven(each(4, 6, 9, 10, 15, 20))
-  trapped = at_counter.with_each_place_under_a_pizza()
-      .first_where(oven => not oven.has_way_out(may_jump: false))
-    else panic("there's no trap")
-
-  for pizza in at_counter.pizzas {
-    if trapped.paddle.is_under(pizza.center) { expect trapped.nearest_to(pizza) is not none }
-    if at_counter.nearest_to(pizza) is some(distance) {
-      expect trapped.nearest_to(pizza) is some(nearest) and nearest <= distance
-    }
-  }
 }

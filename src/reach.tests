@@ -1,5 +1,6 @@
 import ./helpers { Cook, Packing, crammed, two_rows }
-import ./oven { capacity }
+import ./oven { capacity, scattered_oven, with_each_place_under_a_pizza, with_paddle }
+import ./paddle { counter_row }
 import ./pizza { Recipe, Spin }
 
 // Sets a pizza at each spot, and brings the paddle back to the counter.
@@ -244,6 +245,61 @@ test "the blade gets just as near to each pizza's middle as the player could ste
         expect oven.paddle.blade.squared_distance(pizza.center) == nearest
       }
       else => expect slide_under_first(edit oven, [pizza]) is none and oven == start
+    }
+  }
+}
+
+fn Oven.has_jumped_since(self, before: Oven) -> Bool {
+  @paddle.blade.squared_distance(before.paddle.blade) > 1
+}
+
+// Tries every run of arrows, until one brings the blade right out.
+fn Oven.has_way_out(self, may_jump: Bool) -> Bool {
+  var untried: List<Oven> = [self], seen = Set<Paddle>()
+  while untried.pop() is some(from) {
+    if from.paddle.blade.y == counter_row { return true }
+    for direction in [Direction.inward, :left, :right, :outward] {
+      var next = from
+      _ = slide(edit next, direction)
+      expect next == with_paddle(self, next.paddle)
+      if (may_jump or not next.has_jumped_since(from)) and seen.add(next.paddle) {
+        untried.push(next)
+      }
+    }
+  }
+
+  false
+}
+
+test "wherever the pizzas lie, the arrows bring the empty blade out, and it jumps only if it must" {
+  for oven in with_each_place_under_a_pizza(scattered_oven(each(0..12))) {
+    expect oven.has_way_out(may_jump: true)
+    for direction in Direction.all {
+      var next = copy oven
+      _ = slide(edit next, direction)
+      if next.has_jumped_since(oven) { expect not oven.has_way_out(may_jump: false) }
+    }
+  }
+}
+
+// How near the blade gets to this pizza's middle, as a squared distance, if it gets under it.
+fn Oven.nearest_to(self, pizza: Pizza) -> Int? {
+  var oven = copy self
+  if slide_under_first(edit oven, [pizza]) is none { return none }
+  oven.paddle.blade.squared_distance(pizza.center)
+}
+
+test "a trapped blade finds its way to its own pizza, and to all that it could from the counter" {
+  // These are the first seeds whose ovens have a trap.
+  at_counter = scattered_oven(each(4, 6, 9, 10, 15, 20))
+  trapped = with_each_place_under_a_pizza(at_counter)
+      .first_where(oven => not oven.has_way_out(may_jump: false))
+    else panic("there's no trap")
+
+  for pizza in at_counter.pizzas {
+    if trapped.paddle.is_under(pizza.center) { expect trapped.nearest_to(pizza) is not none }
+    if at_counter.nearest_to(pizza) is some(distance) {
+      expect trapped.nearest_to(pizza) is some(nearest) and nearest <= distance
     }
   }
 }
