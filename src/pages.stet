@@ -34,6 +34,8 @@ fn display_oven() -> Oven {
   oven
 }
 
+// This is baked during the build, so that the menu opens at once. The build warns if that takes too
+// long, as it would with about a quarter more ticks.
 const oven_on_display = display_oven()
 
 pub fn menu(chosen: Crowd, look: Look) -> Frame {

@@ -12,7 +12,10 @@ pub const coldest = 200_00
 const cooling_ticks = 500
 const warming_ticks = 300  // with the fire at 100%
 
-pub type Stone { heat: [Heat; floor.columns * floor.rows] }
+// There's no stone from the mouth's row on, so a tick needn't visit those tiles.
+const tile_count = floor.columns * floor.mouth_row
+
+pub type Stone { heat: [Heat; tile_count] }
   claim every heat in @heat { heat >= 200_00 }
 
 // The heat of a tile that no pizza has been on for a long while.
@@ -23,7 +26,7 @@ pub fn full_heat(point: Point) -> Heat {
 fn point_of(index: Int) -> Point { Point(index % floor.columns, index / floor.columns) }
 
 pub fn Stone.new() -> Stone {
-  var stone = Stone { heat: [coldest; floor.columns * floor.rows] }
+  var stone = Stone { heat: [coldest; tile_count] }
   for index in 0..stone.heat.size { stone.heat[index] = full_heat(point_of(index)) }
   stone
 }
