@@ -1,4 +1,4 @@
-import ./helpers { Cook, Packing, crammed, two_rows }
+import ./helpers { Cook, crammed, two_rows }
 import ./oven { capacity, scattered_oven, with_each_place_under_a_pizza, with_paddle }
 import ./paddle { counter_row }
 import ./pizza { Recipe, Spin }
@@ -230,8 +230,7 @@ fn tiles_by_hand(oven: Oven) -> List<Point> {
   seen.map(place => place.0)
 }
 
-test "the blade gets just as near to each pizza's middle as the player could steer it" {
-  start = crammed(each(Packing.all), each(0..20)).night.oven
+fn expect_as_near_as_by_hand(start: Oven) {
   tiles = tiles_by_hand(start)
   for pizza in start.pizzas {
     var oven = copy start
@@ -247,6 +246,14 @@ test "the blade gets just as near to each pizza's middle as the player could ste
       else => expect slide_under_first(edit oven, [pizza]) is none and oven == start
     }
   }
+}
+
+test "the blade gets just as near to each pizza's middle as the player could steer it" {
+  expect_as_near_as_by_hand(crammed(:jumbled, each(0..20)).night.oven)
+}
+
+test "it does so too where a front row walls pizzas in" {
+  expect_as_near_as_by_hand(crammed(:in_rows, each(0..20)).night.oven)
 }
 
 fn Oven.has_jumped_since(self, before: Oven) -> Bool {
