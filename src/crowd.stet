@@ -2,8 +2,7 @@
 import random
 import ./order { Doneness, Order }
 import ./pizza { Recipe }
-
-pub const ticks_per_second = 10
+import ./ticks { ticks_per_second }
 
 // The gap between orders shrinks steadily from the first to the last. Times are in seconds.
 pub table Crowd | title: Str       | guests: Int | first_gap: Int | last_gap: Int | patience: Int {

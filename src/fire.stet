@@ -1,5 +1,5 @@
 // The logs on the fire, and how strongly it burns.
-import ./crowd { ticks_per_second }
+import ./ticks { ticks_per_second }
 
 // In the order of how many logs are burning. The embers never go out.
 pub table Strength | percent: Int {

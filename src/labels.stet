@@ -1,7 +1,7 @@
 // The wording and styles that several screens share.
 import extra/tui { Frame, Style }
-import ./crowd { ticks_per_second }
 import ./order { Grade, grade_of }
+import ./ticks { ticks_per_second }
 
 pub const plain = Style {}
 pub const strong = Style { bold: true }

@@ -1,5 +1,5 @@
 // One night's service: the guests, their tickets, and the oven that feeds them.
-import ./crowd { Guest, ticks_per_second }
+import ./crowd { Guest }
 import ./floor
 import ./order { Grade }
 import ./oven { Oven }
@@ -7,6 +7,7 @@ import ./pizza { Pizza, Recipe, Spin }
 import ./reach { Direction }
 import ./refusal { Refusal }
 import ./ticket { Ticket, TicketNumber, max_tickets }
+import ./ticks { ticks_per_second }
 
 // How long a ticket stays on the rail after its guest has walked out.
 const walkout_ticks = 3 * ticks_per_second

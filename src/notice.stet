@@ -1,8 +1,8 @@
 // How long a refusal stays on the screen: for three seconds, unless it stops being true.
-import ./crowd { ticks_per_second }
 import ./night { Night }
 import ./rail
 import ./refusal { Refusal }
+import ./ticks { ticks_per_second }
 
 const notice_ticks = 3 * ticks_per_second
 

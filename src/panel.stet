@@ -1,6 +1,5 @@
 // The column beside the oven: the tickets, and a close look at the pizza over the blade.
 import extra/tui { Frame, Style }
-import ./crowd { ticks_per_second }
 import ./labels { faint, plain, strong, tenths }
 import ./night { Night }
 import ./order { Order, Side }
@@ -9,6 +8,7 @@ import ./pizza { Height, Pizza }
 import ./pizza_art
 import ./rail { Slip }
 import ./ticket { max_tickets }
+import ./ticks { ticks_per_second }
 
 pub const width = 25
 const height = 21

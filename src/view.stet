@@ -3,12 +3,12 @@ import extra/term_ui as ui
 import extra/tui { Frame, Key }
 import ./app { App }
 import ./card
-import ./crowd { ticks_per_second }
 import ./kitchen
 import ./night { Move }
 import ./pages
 import ./picture { Look }
 import ./ticket { max_tickets }
+import ./ticks { ticks_per_second }
 
 const min_columns = 80
 const min_rows = 24
