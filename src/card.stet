@@ -6,7 +6,7 @@ import ./picture { Area, Look, Pixel, Rgb }
 import ./pizza { Pizza, Slice, slice_count }
 import ./pizza_art
 
-const side_width = 40
+const side_width = labels.min_columns / 2
 const plate_row = 5
 const plate_width = 18
 const plate_height = 9
@@ -102,7 +102,7 @@ fn draw_side(edit frame: Frame, column: Int, look: Look, order: Order, pizza: Pi
 }
 
 pub fn render(order: Order, pizza: Pizza, look: Look) -> Frame {
-  var frame = Frame.new((2 * side_width, 24))
+  var frame = labels.blank_page()
   verdict = order.judge(pizza)
   grade = verdict.grade
   put_centered(edit frame, 0, "{order.customer}'s {order.recipe.title}", strong)

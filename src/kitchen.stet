@@ -1,15 +1,13 @@
 // The screen that's shown during play: the oven and its panel, with a line above and two below.
 import extra/tui { Frame }
 import ./hints { hint }
-import ./labels
+import ./labels { title }
 import ./night { Night }
 import ./oven { Oven }
 import ./panel
 import ./picture { Area, Look }
 import ./rail
 import ./scene
-
-const title = "SIX PIZZAS, ONE FIRE"
 
 const pizza_key_help = "Space pick/set  z x turn  c lift  Enter make/serve  f log  b bin  p help"
 
@@ -32,7 +30,8 @@ fn largest_scale(columns: Int, rows: Int) -> Int {
   2
 }
 
-// At 80 columns, a high score leaves this nineteen.
+// Keep this to 19 characters. In the smallest terminal, that's all the room that there is between
+// the title and a high score.
 fn fire_gauge(oven: Oven) -> Text {
   time = oven.fire.ticks_until_weaker().map(ticks => labels.countdown(ticks)) else "embers"
   "{oven.fire.strength().percent}% {time}  pile {oven.woodpile}"

@@ -1,7 +1,13 @@
-// The wording and styles that several screens share.
+// The size, wording and styles that several screens share.
 import extra/tui { Frame, Style }
 import ./order { Grade, grade_of }
 import ./ticks { ticks_per_second }
+
+// Every screen fits in this, and the game won't run in less.
+pub const min_columns = 80
+pub const min_rows = 24
+
+pub const title = "SIX PIZZAS, ONE FIRE"
 
 pub const plain = Style {}
 pub const strong = Style { bold: true }
@@ -33,6 +39,9 @@ pub fn excess_style(excess: Int) -> Style {
 
   Style { color: :numbered(16), background: :numbered(background) }
 }
+
+// For the screens that stay the same size in a larger terminal.
+pub fn blank_page() -> Frame { Frame.new((min_columns, min_rows)) }
 
 pub fn put_centered(edit frame: Frame, row: Int, text: Str, style: Style) {
   frame.put((frame.columns - text.char_count()) / 2, row, text, style)

@@ -10,8 +10,6 @@ import ./pizza { Recipe }
 import ./reach
 import ./scene
 
-const page_size = (80, 24)
-
 // An oven with one pizza of each kind part way through baking.
 fn display_oven() -> Oven {
   var oven = Oven.new()
@@ -39,12 +37,12 @@ fn display_oven() -> Oven {
 const oven_on_display = display_oven()
 
 pub fn menu(chosen: Crowd, look: Look) -> Frame {
-  var frame = Frame.new(page_size)
+  var frame = labels.blank_page()
   (width, height) = scene.size(2)
   scene.draw(edit frame, Area { column: 0, row: 1, width, height }, look, oven_on_display, 0)
 
   left = width + 2
-  frame.put(left, 2, "SIX PIZZAS, ONE FIRE", heading)
+  frame.put(left, 2, labels.title, heading)
   frame.put(left, 4, "The oven is hot. What", plain)
   frame.put(left, 5, "kind of night is it?", plain)
   for index, crowd in Crowd.all {
@@ -84,7 +82,7 @@ const advice = """
   """
 
 pub fn help() -> Frame {
-  var frame = Frame.new(page_size)
+  var frame = labels.blank_page()
   put_centered(edit frame, 0, "HOW TO COOK", heading)
   for index, line in advice.lines() { frame.put(4, 2 + index, line, plain) }
   for index, (key, action) in keys {
@@ -104,7 +102,7 @@ table review(percent_of_stars: Int) -> Str {
 }
 
 pub fn takings(night: Night) -> Frame {
-  var frame = Frame.new(page_size)
+  var frame = labels.blank_page()
   possible = night.visits.size * Grade.perfect.stars
   put_centered(edit frame, 2, "CLOSING TIME", heading)
   put_centered(

@@ -4,14 +4,12 @@ import extra/tui { Frame, Key }
 import ./app { App }
 import ./card
 import ./kitchen
+import ./labels { min_columns, min_rows }
 import ./night { Move }
 import ./pages
 import ./picture { Look }
 import ./ticket { max_tickets }
 import ./ticks { ticks_per_second }
-
-const min_columns = 80
-const min_rows = 24
 
 // Shift repeats a move this many times, which for a turn is half way round.
 const shifted_repeats = 4
